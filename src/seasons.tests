@@ -1,0 +1,48 @@
+const two_years = 8 * season_length
+
+test "a seed always gives the same arrivals, and another seed gives others" {
+  expect arrival_at(1, 7) == arrival_at(1, 7)
+  expect arrival_at(1, 7) != arrival_at(2, 7)
+}
+
+test "the seasons come round in order" {
+  ids = [0, 39, 40, 80, 159, 160]
+  expect ids.map(id => "{season_named(season_of(id))} {year_of(season_of(id))}").join(", ")
+    == "spring 1, spring 1, summer 1, autumn 1, winter 1, spring 2"
+}
+
+// Every arrival gets the same luck here, so what's left is the drift.
+test "no trait drifts by more than 3 from one arrival to the next" (seed: Int, luck: u8) {
+  for kind in Kind.all {
+    for variety_index in 0..2 {
+      var previous: Arrival? = none
+      for id in 0..two_years {
+        var rng = random.new(luck)
+        next = drift_at(seed, id).make(id, kind, variety_index, edit rng)
+        if previous is some(last) {
+          for index in 0..4 { expect (next.traits[index] - last.traits[index]).abs() <= 3 }
+        }
+
+        previous = next
+      }
+    }
+  }
+}
+
+test "a season ends with its own varieties" (seed: Int, number: u8) {
+  last = arrival_at(seed, (Int(number) + 1) * season_length - 1)
+  fashion = fashion_of(seed, number)
+  expect [0, 1].any(index => fashion.variety(last.kind, index).name == last.variety)
+}
+
+test "about half of the arrivals are puppies" {
+  var puppies = 0
+  for id in 0..1000 { puppies += Int(arrival_at(1, id).kind == :puppy) }
+  expect 450 <= puppies <= 550
+}
+
+test "the opening shelf has two of each opening variety" (seed: Int) {
+  expect opening_shelf(seed).map(example => "{example.kind} {example.variety}").join(", ")
+    == "muffin Vanilla, muffin Vanilla, muffin Blueberry, muffin Blueberry, "
+      + "puppy Labrador, puppy Labrador, puppy Chihuahua, puppy Chihuahua"
+}

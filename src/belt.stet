@@ -64,7 +64,7 @@ pub fn Belt.advance(edit self, sorter: Gate, take newcomer: Arrival) -> Sorting 
 }
 
 // Whether this stray is now a step nearer or is home, with nothing about the puppy changed.
-spec fn has_stepped(stray: Stray, walking: [Stray], home: [Arrival]) -> Bool {
+pub spec fn has_stepped(stray: Stray, walking: [Stray], home: [Arrival]) -> Bool {
   if stray.steps_left == 1 { return home.has(stray.puppy) }
   any moved in walking {
     moved.puppy == stray.puppy and moved.steps_left == stray.steps_left - 1

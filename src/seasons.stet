@@ -6,7 +6,7 @@ import ./arrival { Arrival, Kind, Level, Trait, max_level }
 import ./fashions { Fashion, Season, scatter }
 import ./gate { shelf_size }
 
-pub const season_length = 40
+pub const season_length = 50
 
 // A season drifts to its fashion over this many arrivals, and then holds still.
 const drift_length = 32

@@ -6,7 +6,7 @@ test "a seed always gives the same arrivals, and another seed gives others" {
 }
 
 test "the seasons come round in order" {
-  ids = [0, 39, 40, 80, 159, 160]
+  ids = [0, 49, 50, 100, 199, 200]
   expect ids.map(id => "{season_named(season_of(id))} {year_of(season_of(id))}").join(", ")
     == "spring 1, spring 1, summer 1, autumn 1, winter 1, spring 2"
 }
@@ -45,4 +45,19 @@ test "the opening shelf has two of each opening variety" (seed: Int) {
   expect opening_shelf(seed).map(example => "{example.kind} {example.variety}").join(", ")
     == "muffin Vanilla, muffin Vanilla, muffin Blueberry, muffin Blueberry, "
       + "puppy Labrador, puppy Labrador, puppy Chihuahua, puppy Chihuahua"
+}
+
+test "lookalikes differ in the telling trait, which is never last season's" {
+  for number in 0..8 {
+    earlier = fashions.choices(season_named(number + 3))
+    for fashion in fashions.choices(season_named(number)) {
+      expect fashion.wild != fashion.telling
+      expect earlier.all(last => last.telling != fashion.telling)
+      told = Int(fashion.telling)
+      for pair in 0..2 {
+        gap = fashion.recipes[pair].typical[told] - fashion.breeds[pair].typical[told]
+        expect gap.abs() > 4 * scatter
+      }
+    }
+  }
 }

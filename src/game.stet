@@ -1,0 +1,93 @@
+// One game: the seasons feed the belt, the belt feeds the gate, and the player tends the gate.
+import ./arrival { Arrival, Trait }
+import ./belt { Belt, Sorting }
+import ./gate { Gate, Slot, Weight, bin_for }
+import ./seasons
+
+// The belt takes this many steps between one arrival and the next.
+pub const spacing = 8
+pub const rider_count = 12
+
+// How many of the latest arrivals the player can look back at and shelve.
+pub const recent_count = 20
+
+const opening_weight = 2
+
+pub type Phase = Int where 0 <= it < spacing
+
+pub type Game {
+  pub readonly seed: Int,
+  pub readonly gate: Gate,
+  pub readonly belt: Belt,
+  pub readonly phase: Phase = 0,
+  pub readonly recent: List<Sorting> = [],  // oldest first
+}
+
+pub fn Game.new(seed: Int) -> Game {
+  Game {
+    seed,
+    gate: Gate { shelf: seasons.opening_shelf(seed), weights: [opening_weight; 4] },
+    belt: Belt.new(List.filled_by(rider_count, id => seasons.arrival_at(seed, id))),
+  }
+}
+
+// The number of the season that the next arrival at the gate belongs to.
+pub fn Game.season(self) -> Int { seasons.season_of(@belt.tallies.total()) }
+
+// Moves the belt one step, and returns the puppies that have just come home.
+pub fn Game.step(edit self) -> List<Arrival> {
+  // The gate never learns or forgets by itself.
+  claim @gate == old @gate
+
+  // No stray is ever left standing.
+  claim every stray in old @belt.strays { belt.has_stepped(stray, @belt.strays, result) }
+
+  // A step sorts one arrival or none, and the verdict that it got is kept to be shown.
+  claim @belt.tallies.total() == old @belt.tallies.total() + Int(@phase == 0)
+  claim if @phase == 0 {
+    @recent.last() is some(last) and last.verdict == @gate.judge(last.arrival.traits)
+  }
+
+  home = @belt.walk_strays()
+  @phase = (@phase + 1) % spacing
+  if @phase == 0 {
+    if @recent.size >= recent_count { _ = @recent.remove(0) }
+    @recent.push(@belt.advance(@gate, seasons.arrival_at(@seed, @belt.loaded_count)))
+  }
+
+  home
+}
+
+// Puts an example in this slot, and returns the one that was there. It refuses an example that's
+// already on the shelf, which would get two votes.
+pub fn Game.shelve(edit self, slot: Slot, take example: Arrival) -> Arrival? {
+  claim (result is none) == (old @gate).shelf.any(kept => kept.id == example.id)
+  claim if result is some(removed) {
+    removed == (old @gate).shelf[slot] and @gate.shelf[slot] == example
+  } else {
+    @gate == old @gate
+  }
+
+  claim every other in 0..gate.shelf_size {
+    other == slot or @gate.shelf[other] == (old @gate).shelf[other]
+  }
+
+  claim @gate.weights == old @gate.weights and @belt == old @belt and @recent == old @recent
+
+  if @gate.shelf.any(kept => kept.id == example.id) { return none }
+  replace(edit @gate.shelf[slot], example)
+}
+
+// A dial stops at each end of its range.
+pub fn Game.turn_dial(edit self, dial: Trait, notches: Int) {
+  claim @gate.shelf == old @gate.shelf and @belt == old @belt and @recent == old @recent
+
+  if Weight.of(@gate.weights[Int(dial)] + notches) is some(weight) {
+    @gate.weights[Int(dial)] = weight
+  }
+}
+
+// How many of the recent arrivals the gate would get right if they came again now.
+pub fn Game.rehearse(self) -> Int {
+  @recent.count(past => @gate.judge(past.arrival.traits).bin == bin_for(past.arrival.kind))
+}

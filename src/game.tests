@@ -1,0 +1,98 @@
+const year_length = 4 * seasons.season_length
+
+fn Game.sort_arrivals(edit self, count: Int) {
+  for _ in 0..count * spacing { _ = @step() }
+}
+
+// After a mistake, this player shelves the arrival in place of the oldest example of its kind.
+fn Game.mend_last_mistake(edit self) {
+  last = @recent.last() else return
+  if last.is_right() { return }
+  slot = @gate.shelf.find_min_by(kept => (kept.kind != last.arrival.kind, kept.id)) else return
+  _ = @shelve(slot, last.arrival)
+}
+
+// Once a season is under way, this player turns its telling trait up and its wild trait down.
+fn Game.follow_headline(edit self) {
+  if @belt.tallies.total() % seasons.season_length != seasons.season_length / 3 { return }
+  fashion = seasons.fashion_of(@seed, @season())
+  for dial in Trait.all {
+    @gate.weights[Int(dial)] = if fashion.telling == dial {
+      4
+    } else if fashion.wild == dial {
+      0
+    } else {
+      2
+    }
+  }
+}
+
+// The share of arrivals that were sorted rightly, over the first year of twenty games.
+fn percent_right(tend: fn(edit Game)) -> Int {
+  var right = 0
+  for seed in 0..20 {
+    var played = Game.new(seed)
+    for _ in 0..year_length {
+      played.sort_arrivals(1)
+      tend(edit played)
+    }
+
+    right += played.belt.tallies.muffins_in_basket + played.belt.tallies.puppies_in_box
+  }
+
+  100 * right / (20 * year_length)
+}
+
+test "a gate that's left alone goes wrong, and both swaps and dials help" {
+  idle = percent_right((edit _played) => {})
+  swapping = percent_right((edit played) => played.mend_last_mistake())
+  attentive = percent_right((edit played) => {
+    played.follow_headline()
+    played.mend_last_mistake()
+  })
+
+  expect idle <= 60 and swapping >= 75 and attentive >= swapping + 5
+}
+
+test "the gate starts out honest" {
+  var right = 0
+  for seed in 0..20 {
+    var played = Game.new(seed)
+    played.sort_arrivals(5)
+    right += played.recent.count(past => past.is_right())
+  }
+
+  expect right >= 98
+}
+
+test "only the latest arrivals are kept, in order" {
+  var played = Game.new(1)
+  played.sort_arrivals(25)
+  expect played.recent.map(past => past.arrival.id) == List.filled_by(20, index => index + 5)
+}
+
+test "an arrival can't be on the shelf twice" {
+  var played = Game.new(1)
+  played.sort_arrivals(1)
+  example = played.recent[0].arrival
+  expect played.shelve(2, example)?.id == -3
+  expect played.shelve(3, example) is none and played.gate.shelf[3].id == -4
+}
+
+test "a dial stops at 0 and at 5" {
+  var played = Game.new(1)
+  for _ in 0..9 {
+    played.turn_dial(:warmth, 1)
+    played.turn_dial(:wiggle, -1)
+  }
+
+  expect played.gate.weights == [2, 5, 2, 0]
+}
+
+test "a rehearsal uses the gate as it is now, and counts in no tally" {
+  var played = Game.new(1)
+  played.sort_arrivals(10)
+  played.gate.weights = [0, 0, 0, 0]  // The top three slots vote, and they hold muffins.
+  expect played.rehearse() == played.recent.count(past => past.arrival.kind == :muffin)
+  expect played.belt.tallies.total() == 10
+}

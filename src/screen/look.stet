@@ -1,0 +1,20 @@
+// The colors and marks that every part of the screen shares. Nothing is told by color alone.
+import extra/tui { Run, Style }
+import ../arrival { Kind }
+
+pub const plain = Style {}
+pub const strong = Style { bold: true }
+pub const muted = Style { dim: true }
+pub const good = Style { color: :green }
+pub const bad = Style { color: :red, bold: true }
+
+pub table kind_style(kind: Kind) -> Style {
+  :muffin => Style { color: :yellow }
+  :puppy  => Style { color: :cyan }
+}
+
+pub fn outcome(is_right: Bool) -> Run {
+  if is_right { Run { text: "✓", style: good } } else { Run { text: "✗", style: bad } }
+}
+
+pub fn right_aligned(number: Int, width: Size) -> Text { "{number}".pad_start(width) }

@@ -91,3 +91,15 @@ pub fn Game.turn_dial(edit self, dial: Trait, notches: Int) {
 pub fn Game.rehearse(self) -> Int {
   @recent.count(past => @gate.judge(past.arrival.traits).bin == bin_for(past.arrival.kind))
 }
+
+// How many arrivals have passed the gate since this one did, or since the game began.
+pub fn Game.age_of(self, example: Arrival) -> Int { @belt.tallies.total() - max(example.id + 1, 0) }
+
+// How many of the recent mistakes this example voted for.
+pub fn Game.mistakes_swayed_by(self, example: Arrival) -> Int {
+  @recent.count(past => {
+    not past.is_right()
+      and past.arrival.kind != example.kind
+      and past.verdict.voters.any(voter => voter.example.id == example.id)
+  })
+}

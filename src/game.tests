@@ -96,3 +96,25 @@ test "a rehearsal uses the gate as it is now, and counts in no tally" {
   expect played.rehearse() == played.recent.count(past => past.arrival.kind == :muffin)
   expect played.belt.tallies.total() == 10
 }
+
+test "only the examples that voted for a mistake are blamed for it" {
+  var played = Game.new(1)
+  played.sort_arrivals(1)
+  _ = played.shelve(2, Arrival { ..played.gate.shelf[7], id: -9 })
+  played.recent.clear()
+
+  // Now two muffins outvote that puppy, whatever comes.
+  played.gate.weights = [0, 0, 0, 0]
+  played.sort_arrivals(10)
+  puppies = played.recent.count(past => past.arrival.kind == :puppy)
+  expect puppies > 0
+  expect played.gate.shelf.map(kept => played.mistakes_swayed_by(kept))
+    == [puppies, puppies, 0, 0, 0, 0, 0, 0]
+}
+
+test "an example's age is counted from when it passed the gate" {
+  var played = Game.new(1)
+  played.sort_arrivals(5)
+  expect played.recent.map(past => played.age_of(past.arrival)) == [4, 3, 2, 1, 0]
+  expect played.gate.shelf.all(kept => played.age_of(kept) == 5)
+}

@@ -2,8 +2,10 @@
 import extra/term_ui as ui
 import extra/tui { Run }
 import ./app { App }
+import ./arrival { Trait }
 import ./screen/conveyor
 import ./screen/look
+import ./screen/shelf
 import ./seasons
 
 const min_columns = 80
@@ -31,7 +33,21 @@ pub fn show(edit state: App) {
   if ui.is_pressed(:char('q')) { ui.quit() }
 }
 
+// The keys that turn a dial up and down.
+table dial_keys(dial: Trait) -> (Char, Char) {
+  :roundness => ('r', 'R')
+  :warmth    => ('w', 'W')
+  :spots     => ('s', 'S')
+  :wiggle    => ('g', 'G')
+}
+
 fn handle_keys(edit state: App) {
+  for dial in Trait.all {
+    (up, down) = dial_keys(dial)
+    if ui.is_pressed(:char(up)) { state.game.turn_dial(dial, 1) }
+    if ui.is_pressed(:char(down)) { state.game.turn_dial(dial, -1) }
+  }
+
   if ui.is_pressed(:char(' ')) { state.is_paused = not state.is_paused }
   if ui.is_pressed(:char('+')) or ui.is_pressed(:char('=')) { state.change_pace(1) }
   if ui.is_pressed(:char('-')) { state.change_pace(-1) }
@@ -45,8 +61,13 @@ fn show_game(state: App) {
     conveyor.draw(edit frame, state.game, state.last_home)
   })
 
-  ui.spacer()
-  ui.label(" Space pause  +/- pace  q quit", style: look.muted)
+  ui.row(height: :fill, gap: 1, () => {
+    ui.column(width: :fixed(shelf.width), () => {
+      ui.canvas(height: :fixed(shelf.height), (edit frame) => shelf.draw(edit frame, state.game))
+    })
+  })
+
+  ui.label(" rwsg/RWSG dials  Space pause  +/- pace  q quit", style: look.muted)
 }
 
 fn title_bar(state: App) {

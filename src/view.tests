@@ -93,3 +93,17 @@ test "a screen of any size can be drawn, and q quits it" (columns: u8, rows: u8)
   player.press("q")
   expect player.session.has_quit()
 }
+
+test "a trait's letter turns its dial up, and the capital turns it down" {
+  var player = Player.new()
+  expect player.words_from("counts for") == "●●··· ●●··· ●●··· ●●···"
+  player.press("rWsssssGGGG")
+  expect player.words_from("counts for") == "●●●·· ●···· ●●●●● ·····"
+  expect player.state.game.gate.weights == [3, 1, 5, 0]
+}
+
+test "the shelf shows each example's traits" {
+  var player = Player.new()
+  shown = player.words_from("8 p Chihuahua").words().filter_map(word => word.to_int())
+  expect shown.first_items(4) == player.state.game.gate.shelf[7].traits.map(level => Int(level))
+}

@@ -18,3 +18,14 @@ pub fn outcome(is_right: Bool) -> Run {
 }
 
 pub fn right_aligned(number: Int, width: Size) -> Text { "{number}".pad_start(width) }
+
+pub table kind_mark(kind: Kind) -> Str {
+  :muffin => "m"
+  :puppy  => "p"
+}
+
+// A titled line across the top of the frame.
+pub fn draw_rule(edit frame: tui.Frame, title: Str) {
+  frame.put(0, 0, "─".repeat(frame.columns), muted)
+  frame.put(0, 0, " {title} ", strong)
+}

@@ -1,0 +1,66 @@
+// Draws the gate's dials and its examples, as a table with a column for each trait.
+import extra/tui { Frame, Run }
+import ../arrival { Arrival, Trait, max_level }
+import ../game { Game }
+import ../gate { Slot, Weights, max_weight, shelf_size }
+import ./look
+
+pub const width = 49
+pub const height = shelf_size + 2
+
+// Where the table's last column starts, after the traits.
+pub const note_column = 41
+
+const bars = ["▁", "▂", "▃", "▄", "▅", "▆", "▇"]
+
+table heading(measured: Trait) -> (Str, Str, Str) {
+  :roundness => ("", "r", "ound")
+  :warmth    => ("", "w", "arm")
+  :spots     => ("", "s", "pots")
+  :wiggle    => ("wi", "g", "gle")
+}
+
+fn trait_column(index: Int) -> Int { 16 + 6 * index }
+
+// One row of the table. A trait that counts for nothing is dimmed.
+pub fn draw_example(edit frame: Frame, row: Int, example: Arrival, weights: Weights) {
+  style = look.kind_style(example.kind)
+  frame.put(3, row, "{look.kind_mark(example.kind)} {example.variety}", style)
+  for index, level in example.traits {
+    cell = "{bars[level * bars.size / (max_level + 1)]} {look.right_aligned(level, 2)}"
+    frame.put(trait_column(index), row, cell, if weights[index] == 0 { look.muted } else { style })
+  }
+}
+
+// Each heading's underlined letter is the key that turns its dial.
+fn draw_dials(edit frame: Frame, weights: Weights) {
+  frame.put(3, 1, "counts for", look.muted)
+  for index, measured in Trait.all {
+    (before, key, after) = heading(measured)
+    key_run = Run { text: key, style: tui.Style { bold: true, underline: true } }
+    runs = [Run { text: " {before}" }, key_run, Run { text: "{after} " }]
+    frame.put_row(trait_column(index) - 1, 0, runs)
+
+    weight = weights[index]
+    frame.put(trait_column(index), 1, "●".repeat(weight), look.strong)
+    frame.put(trait_column(index) + weight, 1, "·".repeat(max_weight - weight), look.muted)
+  }
+}
+
+fn draw_slot(edit frame: Frame, played: Game, slot: Slot) {
+  row = slot + 2
+  example = played.gate.shelf[slot]
+  frame.put(1, row, "{slot + 1}", look.strong)
+  draw_example(edit frame, row, example, played.gate.weights)
+  frame.put(note_column - 1, row, look.right_aligned(played.age_of(example), 4), look.muted)
+
+  blame = played.mistakes_swayed_by(example)
+  if blame > 0 { frame.put(note_column + 4, row, "✗{blame}", look.bad) }
+}
+
+pub fn draw(edit frame: Frame, played: Game) {
+  look.draw_rule(edit frame, "Shelf")
+  frame.put(note_column - 1, 0, " age ", look.plain)
+  draw_dials(edit frame, played.gate.weights)
+  for slot in 0..shelf_size { draw_slot(edit frame, played, slot) }
+}

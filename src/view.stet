@@ -5,6 +5,7 @@ import ./app { App }
 import ./arrival { Trait }
 import ./screen/conveyor
 import ./screen/look
+import ./screen/reasons
 import ./screen/shelf
 import ./seasons
 
@@ -42,6 +43,11 @@ table dial_keys(dial: Trait) -> (Char, Char) {
 }
 
 fn handle_keys(edit state: App) {
+  if ui.is_pressed(:left) { state.pick_older() }
+  if ui.is_pressed(:right) { state.pick_newer() }
+  if ui.is_pressed(:char('m')) { state.pick_mistake() }
+  if ui.is_pressed(:escape) { state.picked = none }
+
   for dial in Trait.all {
     (up, down) = dial_keys(dial)
     if ui.is_pressed(:char(up)) { state.game.turn_dial(dial, 1) }
@@ -64,10 +70,13 @@ fn show_game(state: App) {
   ui.row(height: :fill, gap: 1, () => {
     ui.column(width: :fixed(shelf.width), () => {
       ui.canvas(height: :fixed(shelf.height), (edit frame) => shelf.draw(edit frame, state.game))
+      ui.canvas(height: :fixed(reasons.height), (edit frame) => {
+        reasons.draw(edit frame, state.game, state.chosen())
+      })
     })
   })
 
-  ui.label(" rwsg/RWSG dials  Space pause  +/- pace  q quit", style: look.muted)
+  ui.label(" ←→ pick  m mistake  rwsg/RWSG dials  Space pause  +/- pace  q quit", style: look.muted)
 }
 
 fn title_bar(state: App) {

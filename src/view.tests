@@ -107,3 +107,49 @@ test "the shelf shows each example's traits" {
   shown = player.words_from("8 p Chihuahua").words().filter_map(word => word.to_int())
   expect shown.first_items(4) == player.state.game.gate.shelf[7].traits.map(level => Int(level))
 }
+
+const left = "\x1b[D"
+const right = "\x1b[C"
+
+// The rows under "swayed", each as its slot, kind and variety, and then its gap.
+fn Player.shown_voters(edit self) -> List<Text> {
+  screen = @screen()
+  lines = screen.lines()
+  heading = lines.find_where(line => line.contains("swayed")) else panic("no voters:\n{screen}")
+  lines[heading + 1..heading + 4].map(line => {
+    "{columns_of(line, 0, 16)} {columns_of(line, shelf.note_column - 1, shelf.width)}"
+  })
+}
+
+fn columns_of(line: Str, from: Int, to: Int) -> Text {
+  var part = ""
+  for char in line.pad_end(to).char_list()[from..to] { part.push_char(char) }
+  part.trim()
+}
+
+test "every recent arrival can be picked, and shows the examples that swayed the gate" {
+  var player = Player.new()
+  player.skip_arrivals(90)
+  for past in player.state.game.recent.reversed() {
+    expect player.words_from("▸").contains(past.arrival.variety)
+    expect player.shown_voters() == past.verdict.voters.map(voter => {
+      mark = look.kind_mark(voter.example.kind)
+      "{voter.slot + 1} {mark} {voter.example.variety} {voter.distance}"
+    })
+
+    player.press(left)
+  }
+
+  player.press(right)
+  expect player.state.chosen()?.arrival.id == 71
+}
+
+test "a verdict is shown as it was, beside what the gate would do now" {
+  var player = Player.new()
+  player.skip_arrivals(5)
+  while player.state.chosen()?.verdict.bin != :box { player.press(left) }
+  voters = player.shown_voters()
+  expect not player.screen().contains("(now:")
+  player.press("RRWWSSGG")
+  expect player.shown_voters() == voters and player.screen().contains("(now: basket)")
+}

@@ -1,6 +1,7 @@
 // The colors and marks that every part of the screen shares. Nothing is told by color alone.
 import extra/tui { Run, Style }
 import ../arrival { Kind }
+import ../belt { Sorting }
 
 pub const plain = Style {}
 pub const strong = Style { bold: true }
@@ -22,6 +23,16 @@ pub fn right_aligned(number: Int, width: Size) -> Text { "{number}".pad_start(wi
 pub table kind_mark(kind: Kind) -> Str {
   :muffin => "m"
   :puppy  => "p"
+}
+
+// A mistake gets a capital.
+pub fn sorting_mark(past: Sorting) -> Run {
+  kind = past.arrival.kind
+  if past.is_right() {
+    return Run { text: kind_mark(kind), style: kind_style(kind) }
+  }
+
+  Run { text: kind_mark(kind).upper_ascii(), style: bad }
 }
 
 // A titled line across the top of the frame.

@@ -1,0 +1,49 @@
+fn App.skip_arrivals(edit self, count: Int) {
+  for _ in 0..count * game.spacing { @step() }
+}
+
+fn app_after(arrivals: Int) -> App {
+  var state = App.new(1)
+  state.skip_arrivals(arrivals)
+  state
+}
+
+fn App.chosen_id(self) -> Int? { @chosen()?.arrival.id }
+
+test "there's nothing to pick before the first arrival" {
+  var state = App.new(1)
+  state.pick_older()
+  state.pick_newer()
+  state.pick_mistake()
+  expect state.chosen() is none
+}
+
+test "a pick stays put while the belt runs, even once it's no longer recent" {
+  var state = app_after(5)
+  expect state.chosen_id() == 4
+  state.pick_older()
+  state.skip_arrivals(30)
+  state.pick_older()
+  expect state.chosen_id() == 3
+  state.pick_newer()
+  expect state.chosen_id() == 15
+}
+
+test "going past the newest follows the belt again" {
+  var state = app_after(5)
+  state.pick_older()
+  state.pick_newer()
+  state.pick_newer()
+  state.skip_arrivals(2)
+  expect state.chosen_id() == 6
+}
+
+test "mistakes are picked from the latest back, and then round again" {
+  var state = app_after(90)
+  mistakes = state.game.recent.filter(past => not past.is_right()).reversed()
+  expect mistakes.size >= 2
+  for mistake in mistakes + mistakes[..1] {
+    state.pick_mistake()
+    expect state.chosen() == mistake
+  }
+}

@@ -2,6 +2,7 @@
 import ./arrival { Arrival }
 import ./belt { Sorting }
 import ./game { Game }
+import ./gate { Slot }
 
 pub table Pace | step_time: Duration {
   gentle       | 400ms
@@ -9,6 +10,8 @@ pub table Pace | step_time: Duration {
   brisk        | 120ms
   zoomies      | 50ms
 }
+
+pub data Swap { slot: Slot, removed: Arrival }
 
 pub data App {
   game: Game,
@@ -18,6 +21,8 @@ pub data App {
   // The arrival that the player has picked. It's a copy, so it stays picked however far the belt
   // runs on. While it's none, the screen follows the newest.
   picked: Sorting? = none,
+  last_swap: Swap? = none,
+  notice: Text = "",
 }
 
 pub fn App.new(seed: Int) -> App { App { game: Game.new(seed) } }
@@ -54,3 +59,23 @@ pub fn App.pick_mistake(edit self) {
 
   if (earlier else mistakes.last()) is some(mistake) { @picked = mistake }
 }
+
+// Puts the chosen arrival in this slot, and goes back to following the belt.
+pub fn App.swap_into(edit self, slot: Slot) {
+  chosen = @chosen() else return @tell("Wait for an arrival to pass the gate, and then shelve it.")
+  name = chosen.arrival.variety
+  removed =
+    @game.shelve(slot, chosen.arrival) else return @tell("That {name} is already on the shelf.")
+
+  @last_swap = Swap { slot, removed }
+  @picked = none
+  @tell("Slot {slot + 1}: {name} takes the place of {removed.variety}. Press u to undo.")
+}
+
+pub fn App.undo_swap(edit self) {
+  last = @last_swap.take() else return @tell("There's no swap to undo.")
+  _ = @game.shelve(last.slot, last.removed) else panic("the shelf hasn't changed since that swap")
+  @tell("Slot {last.slot + 1}: {last.removed.variety} is back.")
+}
+
+fn App.tell(edit self, message: Str) { @notice = message }

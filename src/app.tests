@@ -47,3 +47,28 @@ test "mistakes are picked from the latest back, and then round again" {
     expect state.chosen() == mistake
   }
 }
+
+test "a swap shelves the picked arrival, and undo brings back what was there" {
+  var state = app_after(5)
+  before = state.game.gate
+  state.pick_older()
+  state.swap_into(6)
+  expect state.game.gate.shelf[6].id == 3 and state.picked is none
+  state.undo_swap()
+  expect state.game.gate == before
+  state.undo_swap()
+  expect state.game.gate == before and state.notice == "There's no swap to undo."
+}
+
+test "a swap that's refused says why, and leaves the last one to undo" {
+  var state = App.new(1)
+  before = state.game.gate
+  state.swap_into(0)
+  expect state.game.gate == before and state.notice.starts_with("Wait")
+  state.skip_arrivals(1)
+  state.swap_into(0)
+  state.swap_into(1)
+  expect state.notice.contains("already on the shelf")
+  state.undo_swap()
+  expect state.game.gate == before
+}

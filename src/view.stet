@@ -8,12 +8,16 @@ import ./screen/look
 import ./screen/reasons
 import ./screen/shelf
 import ./seasons
+import ./gate
 
 const min_columns = 80
 const min_rows = 24
 
 // Beyond this, the belt would be longer than its line of riders.
 const max_columns = 124
+
+const notice_time = 3s
+const key_reminder = "←→ pick  m mistake  1-8 shelve  rwsg/RWSG dials  Space pause  q quit"
 
 // This runs again after every key or timer, so it changes the state only inside a handler.
 pub fn show(edit state: App) {
@@ -29,6 +33,9 @@ pub fn show(edit state: App) {
 
     handle_keys(edit state)
     if not state.is_paused and ui.every("step", state.pace.step_time) { state.step() }
+
+    // The timer is named after the notice, so a new notice gets its full time.
+    if not state.notice.is_empty() and ui.after(state.notice, notice_time) { state.notice.clear() }
   })
 
   if ui.is_pressed(:char('q')) { ui.quit() }
@@ -47,6 +54,10 @@ fn handle_keys(edit state: App) {
   if ui.is_pressed(:right) { state.pick_newer() }
   if ui.is_pressed(:char('m')) { state.pick_mistake() }
   if ui.is_pressed(:escape) { state.picked = none }
+  if ui.is_pressed(:char('u')) { state.undo_swap() }
+  for slot in 0..gate.shelf_size {
+    if ui.is_pressed(:char(Char(u8('1') + u8(slot)))) { state.swap_into(slot) }
+  }
 
   for dial in Trait.all {
     (up, down) = dial_keys(dial)
@@ -76,7 +87,11 @@ fn show_game(state: App) {
     })
   })
 
-  ui.label(" ←→ pick  m mistake  rwsg/RWSG dials  Space pause  +/- pace  q quit", style: look.muted)
+  if state.notice.is_empty() {
+    ui.label(" {key_reminder}", style: look.muted)
+  } else {
+    ui.label(" {state.notice}", style: look.strong)
+  }
 }
 
 fn title_bar(state: App) {

@@ -153,3 +153,40 @@ test "a verdict is shown as it was, beside what the gate would do now" {
   player.press("RRWWSSGG")
   expect player.shown_voters() == voters and player.screen().contains("(now: basket)")
 }
+
+test "a digit shelves the arrival, and the notice gives way to the keys again" {
+  var player = Player.new()
+  player.skip_arrivals(3)
+  player.press(" 8")
+  expect player.state.game.gate.shelf[7].id == 2 and player.screen().contains("Slot 8:")
+  player.wait(notice_time)
+  expect player.screen().contains("q quit")
+  player.press("u")
+  expect player.state.game.gate.shelf[7].id == -8
+}
+
+test "an example that swayed the gate is still shown after it's swapped out" {
+  var player = Player.new()
+  player.skip_arrivals(3)
+  before = player.shown_voters()
+  slot = player.state.game.recent[2].verdict.voters[0].slot
+  player.press("{slot + 1}")
+  expect player.shown_voters() == ["-{before[0][1..]}", before[1], before[2]]
+}
+
+test "no keys break the tallies, or put an example on the shelf twice" (choices: List<u8>) {
+  var player = Player.new(), arrivals = 0
+  for choice in choices.first_items(60) {
+    events = player.session.active_events()
+    if choice % 4 == 3 {
+      player.skip_arrivals(7)
+      arrivals += 7
+    } else {
+      player.session.send_event(events[choice / 4 % events.size])
+    }
+
+    _ = player.screen()
+    expect player.sorted_count() == arrivals
+    expect Set.of(player.state.game.gate.shelf.map(kept => kept.id)).size == 8
+  }
+}

@@ -1,6 +1,7 @@
 // The state of the interface, and what the player can do to it. There are no ports here.
 import ./arrival { Arrival }
 import ./belt { Sorting }
+import ./confusion { Axes }
 import ./game { Game }
 import ./gate { Slot }
 
@@ -22,6 +23,7 @@ pub data App {
   // runs on. While it's none, the screen follows the newest.
   picked: Sorting? = none,
   last_swap: Swap? = none,
+  axes: Axes = Axes.new(),
   notice: Text = "",
 }
 

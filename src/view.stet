@@ -5,6 +5,7 @@ import ./app { App }
 import ./arrival { Trait }
 import ./screen/conveyor
 import ./screen/look
+import ./screen/map
 import ./screen/reasons
 import ./screen/shelf
 import ./seasons
@@ -28,7 +29,7 @@ pub fn show(edit state: App) {
     }
 
     ui.row(height: :fill, () => {
-      ui.column(width: :fixed(min(columns, max_columns)), () => show_game(state))
+      ui.column(width: :fixed(min(columns, max_columns)), () => show_game(state, rows > min_rows))
     })
 
     handle_keys(edit state)
@@ -65,12 +66,14 @@ fn handle_keys(edit state: App) {
     if ui.is_pressed(:char(down)) { state.game.turn_dial(dial, -1) }
   }
 
+  if ui.is_pressed(:char('x')) { state.axes = state.axes.with_next_across() }
+  if ui.is_pressed(:char('y')) { state.axes = state.axes.with_next_up() }
   if ui.is_pressed(:char(' ')) { state.is_paused = not state.is_paused }
   if ui.is_pressed(:char('+')) or ui.is_pressed(:char('=')) { state.change_pace(1) }
   if ui.is_pressed(:char('-')) { state.change_pace(-1) }
 }
 
-fn show_game(state: App) {
+fn show_game(state: App, has_spare_rows: Bool) {
   title_bar(state)
   headline = seasons.fashion_of(state.game.seed, state.game.season()).headline
   ui.label(" {headline}", style: tui.Style { italic: true })
@@ -79,12 +82,14 @@ fn show_game(state: App) {
   })
 
   ui.row(height: :fill, gap: 1, () => {
-    ui.column(width: :fixed(shelf.width), () => {
+    ui.column(width: :fixed(shelf.width), gap: Int(has_spare_rows), () => {
       ui.canvas(height: :fixed(shelf.height), (edit frame) => shelf.draw(edit frame, state.game))
       ui.canvas(height: :fixed(reasons.height), (edit frame) => {
         reasons.draw(edit frame, state.game, state.chosen())
       })
     })
+
+    ui.canvas((edit frame) => map.draw(edit frame, state.game, state.axes, state.chosen()))
   })
 
   if state.notice.is_empty() {

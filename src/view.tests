@@ -94,11 +94,14 @@ test "a screen of any size can be drawn, and q quits it" (columns: u8, rows: u8)
   expect player.session.has_quit()
 }
 
+// The map is on the same line, to the right of the dials.
+fn Player.shown_dials(edit self) -> Text { columns_of(@words_from("counts for"), 0, 23) }
+
 test "a trait's letter turns its dial up, and the capital turns it down" {
   var player = Player.new()
-  expect player.words_from("counts for") == "●●··· ●●··· ●●··· ●●···"
+  expect player.shown_dials() == "●●··· ●●··· ●●··· ●●···"
   player.press("rWsssssGGGG")
-  expect player.words_from("counts for") == "●●●·· ●···· ●●●●● ·····"
+  expect player.shown_dials() == "●●●·· ●···· ●●●●● ·····"
   expect player.state.game.gate.weights == [3, 1, 5, 0]
 }
 
@@ -189,4 +192,33 @@ test "no keys break the tallies, or put an example on the shelf twice" (choices:
     expect player.sorted_count() == arrivals
     expect Set.of(player.state.game.gate.shelf.map(kept => kept.id)).size == 8
   }
+}
+
+// The map's cells on a screen of 80 by 24.
+fn Player.map_rows(edit self) -> List<Text> {
+  screen = @screen()
+  screen.lines()[8..19].map(line => columns_of(line, 50, 80))
+}
+
+test "the map is the right way up, and follows the dials and the axes" {
+  var player = Player.new()
+  player.press("RRWWSS")  // Only wiggle counts now, and puppies have more of it.
+  by_wiggle = player.map_rows()
+  expect by_wiggle[0].contains("~") and not by_wiggle[0].contains("·")
+  expect by_wiggle[10].contains("·") and not by_wiggle[10].contains("~")
+
+  player.press("yxx")
+  expect player.screen().contains("↑ warmth") and player.screen().contains("wiggle (x)")
+  expect player.map_rows()[0].starts_with("·") and player.map_rows()[0].ends_with("~")
+
+  player.press("GG")  // Now the top three slots always vote, and they hold muffins.
+  expect player.map_rows().all(row => not row.contains("~"))
+}
+
+test "the map turns red as the shelf goes stale" {
+  var player = Player.new()
+  expect player.map_rows().join("").count("×") == 0
+  player.skip_arrivals(95)
+  expect player.map_rows().join("").count("×") > 30
+  expect player.words_from("As set now:") == "{player.state.game.rehearse()} of 20 right"
 }

@@ -38,7 +38,7 @@ fn draw_dials(edit frame: Frame, weights: Weights) {
   for index, measured in Trait.all {
     (before, key, after) = heading(measured)
     key_run = Run { text: key, style: tui.Style { bold: true, underline: true } }
-    runs = [Run { text: " {before}" }, key_run, Run { text: "{after} " }]
+    runs = [Run { text: " {before}" }, key_run, Run { text: "{after}  " }]
     frame.put_row(trait_column(index) - 1, 0, runs)
 
     weight = weights[index]

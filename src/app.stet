@@ -4,6 +4,7 @@ import ./belt { Sorting }
 import ./confusion { Axes }
 import ./game { Game }
 import ./gate { Slot }
+import ./report { Report, year_length }
 
 pub table Pace | step_time: Duration {
   gentle       | 400ms
@@ -14,8 +15,12 @@ pub table Pace | step_time: Duration {
 
 pub data Swap { slot: Slot, removed: Arrival }
 
+pub type Card = report(Report)
+
 pub data App {
   game: Game,
+  this_year: Report = Report {},
+  card: Card? = none,
   pace: Pace = :steady,
   is_paused: Bool = false,
   last_home: Arrival? = none,
@@ -31,6 +36,15 @@ pub fn App.new(seed: Int) -> App { App { game: Game.new(seed) } }
 
 pub fn App.step(edit self) {
   for puppy in @game.step() { @last_home = puppy }
+  if @game.phase == 0 and @game.recent.last() is some(sorted) { @score(sorted) }
+}
+
+fn App.score(edit self, sorted: Sorting) {
+  @this_year.add(sorted)
+  if @game.belt.tallies.total() % year_length == 0 {
+    next_year = Report { year: @this_year.year + 1 }
+    @card = :report(replace(edit @this_year, next_year))
+  }
 }
 
 // The pace stops at the slowest and at the fastest.

@@ -72,3 +72,23 @@ test "a swap that's refused says why, and leaves the last one to undo" {
   state.undo_swap()
   expect state.game.gate == before
 }
+
+test "each year's report agrees with the tallies, season by season" {
+  var state = App.new(1), counted = 0
+  for year in 1..=2 {
+    var by_season = List<Int>()
+    for _ in 0..4 {
+      expect state.card is none
+      state.skip_arrivals(year_length / 4)
+      counts = state.game.belt.tallies
+      by_season.push(counts.muffins_in_basket + counts.puppies_in_box - counted)
+      counted += by_season[by_season.size - 1]
+    }
+
+    some(:report(given)) = state.card.take() else panic("there's no report")
+    expect given.year == year and given.right_by_season.map(right => Int(right)) == by_season
+
+    // Nobody has touched this gate.
+    expect given.year_percent() == given.untended_percent(1)
+  }
+}

@@ -1,15 +1,16 @@
 // Lays out the screen, runs the belt, and says what each key does.
 import extra/term_ui as ui
-import extra/tui { Run }
+import extra/tui
 import ./app { App }
 import ./arrival { Trait }
+import ./cards
+import ./gate
 import ./screen/conveyor
 import ./screen/look
 import ./screen/map
 import ./screen/reasons
 import ./screen/shelf
 import ./seasons
-import ./gate
 
 const min_columns = 80
 const min_rows = 24
@@ -32,6 +33,11 @@ pub fn show(edit state: App) {
       ui.column(width: :fixed(min(columns, max_columns)), () => show_game(state, rows > min_rows))
     })
 
+    if state.card is some(card) {
+      if show_card(card, state.game.seed) { state.card = none }
+      return
+    }
+
     handle_keys(edit state)
     if not state.is_paused and ui.every("step", state.pace.step_time) { state.step() }
 
@@ -40,6 +46,13 @@ pub fn show(edit state: App) {
   })
 
   if ui.is_pressed(:char('q')) { ui.quit() }
+}
+
+// Returns true when the player puts the card away.
+fn show_card(card: app.Card, seed: Int) -> Bool {
+  match card {
+    :report(year) => cards.show_report(year, seed)
+  }
 }
 
 // The keys that turn a dial up and down.

@@ -222,3 +222,17 @@ test "the map turns red as the shelf goes stale" {
   expect player.map_rows().join("").count("×") > 30
   expect player.words_from("As set now:") == "{player.state.game.rehearse()} of 20 right"
 }
+
+test "the year's report holds the belt until Enter, whatever else is pressed" {
+  var player = Player.new()
+  player.skip_arrivals(199)
+  player.wait(2s)
+  before = player.state.game.gate
+  player.press("1r m")
+  player.wait(2s)
+  expect player.screen().contains("report for year 1") and player.sorted_count() == 200
+  expect player.state.game.gate == before
+  player.press("\r")
+  player.wait(2s)
+  expect player.screen().contains("spring of year 2") and player.sorted_count() == 201
+}

@@ -15,12 +15,12 @@ pub table Pace | step_time: Duration {
 
 pub data Swap { slot: Slot, removed: Arrival }
 
-pub type Card = report(Report)
+pub type Card = help | report(Report)
 
 pub data App {
   game: Game,
   this_year: Report = Report {},
-  card: Card? = none,
+  card: Card? = :help,
   pace: Pace = :steady,
   is_paused: Bool = false,
   last_home: Arrival? = none,

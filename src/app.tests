@@ -74,7 +74,7 @@ test "a swap that's refused says why, and leaves the last one to undo" {
 }
 
 test "each year's report agrees with the tallies, season by season" {
-  var state = App.new(1), counted = 0
+  var state = App { ..App.new(1), card: none }, counted = 0
   for year in 1..=2 {
     var by_season = List<Int>()
     for _ in 0..4 {

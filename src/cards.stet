@@ -39,3 +39,36 @@ fn score_line(title: Str, percent: Int) {
   bar = "█".repeat(filled) + "░".repeat(bar_width - filled)
   ui.label("{title.pad_start(9)}  {bar} {look.right_aligned(percent, 3)}%  {report.stars(percent)}")
 }
+
+const introduction = "A bakery and a kennel share one belt. Muffins belong in the basket, and "
+  + "puppies in the box. The gate copies the majority of the three examples on its shelf that are "
+  + "most like each arrival. But recipes and breeds drift, so keep its shelf fresh. It takes two "
+  + "examples to win a vote."
+
+const keys = [
+  ("← →", "pick a recent arrival, and see what swayed the gate"),
+  ("m", "pick the latest mistake. Mistakes are marked M and P"),
+  ("Esc", "go back to following the newest arrival"),
+  ("1 to 8", "swap that arrival into a slot of the shelf. u undoes it"),
+  ("r w s g", "make roundness, warmth, spots or wiggle count more"),
+  ("R W S G", "make it count less. The headline drops hints"),
+  ("x y", "change the traits on the map"),
+  ("Space + -", "pause the belt, speed it up or slow it down"),
+]
+
+pub fn show_help() -> Bool {
+  card("Muffin or Puppy", () => {
+    ui.text(introduction)
+    ui.label("")
+    for (key, meaning) in keys {
+      ui.row(gap: 2, () => {
+        ui.label(key, style: look.strong, align: :right, width: :fixed(10))
+        ui.label(meaning)
+      })
+    }
+
+    ui.label("")
+    ui.text("On the shelf, ✗3 marks an example that voted for 3 recent mistakes.")
+    ui.text("Don't worry about the puppies. They always find their way home.")
+  })
+}

@@ -7,6 +7,7 @@ import screen_io { ScreenIo }
 import terminal
 import extra/term_ui as ui
 import ./app { App }
+import ./game { Game }
 import ./view
 
 // Keep a sorting gate honest while the muffins and puppies on its belt slowly change.
@@ -37,6 +38,12 @@ fn run_on_screen(edit app: App) -> ui.Ending {
   ending
 }
 
+fn farewell(played: Game) -> Text {
+  counts = played.belt.tallies
+  right = counts.muffins_in_basket + counts.puppies_in_box
+  "The gate got {right} of {counts.total()} right. For the same belt again, add --seed {played.seed}"
+}
+
 fn main() -> u8 {
   options = cli.read<Options>("muffin-or-puppy") catch e { return cli.report(e) }
   var app = App.new(options.seed else Random.below(seed_count))
@@ -44,6 +51,7 @@ fn main() -> u8 {
     return io.report(1, "muffin-or-puppy: can't use the terminal: {e}")
   }
 
+  Console.print(farewell(app.game))
   match ending {
     :quit => 0
     :interrupted => 130  // as a shell reports Ctrl-C

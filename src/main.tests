@@ -13,10 +13,12 @@ with Env = FakeEnv.new(),
 test "q quits, and the terminal is put back" {
   // If the q were lost, the program would rightly keep running.
   run_as_written()
-  Stdin.after(1s, "+")
-  Stdin.after(2s, "q")
+  Env.arguments = ["--seed", "-7"]
+  Stdin.after(1s, "\r")
+  Stdin.after(7s, "q")
   expect main() == 0 and Terminal.mode is :normal
   expect Stdout.out.contains("MUFFIN OR PUPPY")
+  expect Stdout.out.ends_with("The gate got 3 of 3 right. For the same belt again, add --seed -7\n")
 }
 
 test "Ctrl-C isn't a success" {

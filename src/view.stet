@@ -19,7 +19,7 @@ const min_rows = 24
 const max_columns = 124
 
 const notice_time = 3s
-const key_reminder = "←→ pick  m mistake  1-8 shelve  rwsg/RWSG dials  Space pause  q quit"
+const key_reminder = "←→ pick  m mistake  1-8 shelve  rwsg/RWSG dials  Space pause  ? help  q quit"
 
 // This runs again after every key or timer, so it changes the state only inside a handler.
 pub fn show(edit state: App) {
@@ -51,6 +51,7 @@ pub fn show(edit state: App) {
 // Returns true when the player puts the card away.
 fn show_card(card: app.Card, seed: Int) -> Bool {
   match card {
+    :help => cards.show_help()
     :report(year) => cards.show_report(year, seed)
   }
 }
@@ -81,6 +82,7 @@ fn handle_keys(edit state: App) {
 
   if ui.is_pressed(:char('x')) { state.axes = state.axes.with_next_across() }
   if ui.is_pressed(:char('y')) { state.axes = state.axes.with_next_up() }
+  if ui.is_pressed(:char('?')) { state.card = :help }
   if ui.is_pressed(:char(' ')) { state.is_paused = not state.is_paused }
   if ui.is_pressed(:char('+')) or ui.is_pressed(:char('=')) { state.change_pace(1) }
   if ui.is_pressed(:char('-')) { state.change_pace(-1) }

@@ -1,11 +1,13 @@
 // A Session runs the view with no terminal.
 
 import ./game
+import ./fashions
 
 data Player { state: App, session: ui.Session }
 
+// The player has already put the opening help away.
 fn Player.new(size: (Int, Int) = (80, 24)) -> Player {
-  var player = Player { state: App.new(1), session: ui.Session.new(size) }
+  var player = Player { state: App { ..App.new(1), card: none }, session: ui.Session.new(size) }
   _ = player.screen()
   player
 }
@@ -235,4 +237,23 @@ test "the year's report holds the belt until Enter, whatever else is pressed" {
   player.press("\r")
   player.wait(2s)
   expect player.screen().contains("spring of year 2") and player.sorted_count() == 201
+}
+
+test "the game opens on its help, all of which fits, and ? brings it back" {
+  var player = Player { state: App.new(1), session: ui.Session.new((80, 24)) }
+  player.wait(2s)
+  expect player.screen().contains("A bakery") and player.screen().contains("run the belt")
+  expect not player.screen().contains("…") and player.sorted_count() == 0
+  player.press("\r")
+  expect not player.screen().contains("A bakery")
+  player.press("?")
+  expect player.screen().contains("A bakery")
+  player.press("q")
+  expect player.session.has_quit()
+}
+
+test "every headline fits the smallest screen" {
+  for fashion in fashions.choices(each(fashions.Season.all)) {
+    expect fashion.headline.size < min_columns
+  }
 }

@@ -26,9 +26,11 @@ fn main() {
   :started(child) = exec.start(program, options) else panic("it didn't start")
   terminal = Exec.stream(child, :input) else panic("it has no terminal")
   var screen = tui.Pane.new(80, 24, 0)
-  wait_for(terminal, edit screen, "MUFFIN OR PUPPY")
-  terminal.add("++".bytes)
-  wait_for(terminal, edit screen, "honesty")
+  wait_for(terminal, edit screen, "run the belt")
+  terminal.add("\r++".bytes)
+  wait_for(terminal, edit screen, "honesty")  // This appears with the first arrival.
+  terminal.add("1".bytes)
+  wait_for(terminal, edit screen, "takes the place of Vanilla")
   terminal.add("q".bytes)
 
   // Read to the end, since it can't end while the terminal's buffer is full.

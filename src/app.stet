@@ -66,14 +66,16 @@ pub fn App.pick_newer(edit self) {
   @picked = @game.recent.first_where(past => past.arrival.id > current.arrival.id)
 }
 
-// Picks the latest mistake, then each one before it, and then the latest again.
+// Picks the latest mistake, then each one before it, and then the latest again. It passes over
+// those on the shelf, so that the player can pick and shelve one after another.
 pub fn App.pick_mistake(edit self) {
-  mistakes = @game.recent.filter(past => not past.is_right())
+  mistakes = @game.recent.filter(past => not past.is_right() and not @game.is_shelved(past.arrival))
   earlier = mistakes.last_where(past => {
     @picked is some(current) and past.arrival.id < current.arrival.id
   })
 
-  if (earlier else mistakes.last()) is some(mistake) { @picked = mistake }
+  mistake = (earlier else mistakes.last()) else return @tell("There's no recent mistake to shelve.")
+  @picked = mistake
 }
 
 // Puts the chosen arrival in this slot, and goes back to following the belt.

@@ -92,3 +92,12 @@ test "each year's report agrees with the tallies, season by season" {
     expect given.year_percent() == given.untended_percent(1)
   }
 }
+
+test "picking a mistake passes over one that has just been shelved" {
+  var state = app_after(90)
+  mistakes = state.game.recent.filter(past => not past.is_right()).reversed()
+  state.pick_mistake()
+  state.swap_into(0)
+  state.pick_mistake()
+  expect state.chosen() == mistakes[1]
+}

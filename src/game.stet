@@ -58,6 +58,10 @@ pub fn Game.step(edit self) -> List<Arrival> {
   home
 }
 
+pub fn Game.is_shelved(self, example: Arrival) -> Bool {
+  @gate.shelf.any(kept => kept.id == example.id)
+}
+
 // Puts an example in this slot, and returns the one that was there. It refuses an example that's
 // already on the shelf, which would get two votes.
 pub fn Game.shelve(edit self, slot: Slot, take example: Arrival) -> Arrival? {
@@ -74,7 +78,7 @@ pub fn Game.shelve(edit self, slot: Slot, take example: Arrival) -> Arrival? {
 
   claim @gate.weights == old @gate.weights and @belt == old @belt and @recent == old @recent
 
-  if @gate.shelf.any(kept => kept.id == example.id) { return none }
+  if @is_shelved(example) { return none }
   replace(edit @gate.shelf[slot], example)
 }
 

@@ -257,3 +257,11 @@ test "every headline fits the smallest screen" {
     expect fashion.headline.size < min_columns
   }
 }
+
+test "no piece of a heading's rule shows between its words" {
+  var player = Player.new()
+  player.skip_arrivals(20)
+  player.press(left)
+  expect player.words_from("round ").starts_with("warm spots wiggle age")
+  expect not player.words_from("Recent").contains("─")
+}

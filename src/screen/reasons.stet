@@ -13,8 +13,7 @@ const strip_column = 9
 fn draw_strip(edit frame: Frame, played: Game, shown: Sorting) {
   for index, past in played.recent {
     mark = look.sorting_mark(past)
-    column = strip_column + 2 * index
-    frame.put_row(column - 1, 0, [Run { text: " " }, mark, Run { text: " " }])
+    frame.put(strip_column + 2 * index - 1, 0, " {mark.text} ", mark.style)
   }
 
   if played.recent.find_where(past => past.arrival.id == shown.arrival.id) is some(index) {

@@ -34,12 +34,13 @@ pub fn draw_example(edit frame: Frame, row: Int, example: Arrival, weights: Weig
 
 // Each heading's underlined letter is the key that turns its dial.
 fn draw_dials(edit frame: Frame, weights: Weights) {
+  frame.put(trait_column(0) - 1, 0, " ".repeat(note_column - trait_column(0)), look.plain)
   frame.put(3, 1, "counts for", look.muted)
   for index, measured in Trait.all {
     (before, key, after) = heading(measured)
     key_run = Run { text: key, style: tui.Style { bold: true, underline: true } }
-    runs = [Run { text: " {before}" }, key_run, Run { text: "{after}  " }]
-    frame.put_row(trait_column(index) - 1, 0, runs)
+    runs = [Run { text: before }, key_run, Run { text: after }]
+    frame.put_row(trait_column(index), 0, runs)
 
     weight = weights[index]
     frame.put(trait_column(index), 1, "●".repeat(weight), look.strong)

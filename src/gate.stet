@@ -1,6 +1,5 @@
 // The sorting gate: a shelf of examples, a dial for each trait, and the vote that they decide.
-import arrays
-import ./arrival { Arrival, Kind, Trait, Traits, max_level }
+import ./arrival { Arrival, Kind, Traits, max_level }
 
 pub const shelf_size = 8
 pub const max_weight = 5
@@ -45,8 +44,18 @@ spec fn outranks(gate: Gate, traits: Traits, a: Slot, b: Slot) -> Bool {
   to_a < to_b or (to_a == to_b and a < b)
 }
 
+fn Gate.voter_at(self, slot: Slot, traits: Traits) -> Voter {
+  Voter { slot, example: @shelf[slot], distance: distance(@weights, @shelf[slot].traits, traits) }
+}
+
 // Returns the nearest example of those that haven't voted, and marks it as having voted.
 fn next_voter(distances: [Distance; shelf_size], edit has_voted: [Bool; shelf_size]) -> Slot {
+  claim not (old has_voted)[result]
+  claim every slot in 0..shelf_size { has_voted[slot] == ((old has_voted)[slot] or slot == result) }
+  claim every slot in 0..shelf_size {
+    has_voted[slot] or (distances[result], result) < (distances[slot], slot)
+  }
+
   var nearest: Slot? = none
   for slot in 0..shelf_size {
     if has_voted[slot] { continue }
@@ -80,14 +89,14 @@ pub fn Gate.judge(self, traits: Traits) -> Verdict {
   // No lone example, however near, can send anything to the basket.
   claim if result.bin == :basket { @shelf.count(example => example.kind == :muffin) >= 2 }
 
-  distances = arrays.map(@shelf, example => distance(@weights, example.traits, traits))
+  var distances: [Distance; shelf_size] = [0; shelf_size]
+  for slot, example in @shelf { distances[slot] = distance(@weights, example.traits, traits) }
+
   var has_voted = [false; shelf_size]
   first = next_voter(distances, edit has_voted)
   second = next_voter(distances, edit has_voted)
   third = next_voter(distances, edit has_voted)
-  voters = arrays.map([first, second, third], slot => {
-    Voter { slot, example: @shelf[slot], distance: distances[slot] }
-  })
+  voters = [@voter_at(first, traits), @voter_at(second, traits), @voter_at(third, traits)]
 
   // If the nearest two disagree, the third has the casting vote.
   decider = if @shelf[first].kind == @shelf[second].kind { first } else { third }

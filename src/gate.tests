@@ -1,13 +1,10 @@
-import arrays
-
 // Muffins are in the first four slots, and puppies in the rest. They differ only in wiggle.
 fn gate_with_wiggles(wiggles: [arrival.Level; shelf_size]) -> Gate {
-  shelf = arrays.map([0, 1, 2, 3, 4, 5, 6, 7], id => Arrival {
-    id,
-    kind: if id < 4 { :muffin } else { :puppy },
-    variety: "Sample",
-    traits: [50, 50, 50, wiggles[id]],
-  })
+  var shelf = [Arrival { id: 0, kind: :muffin, variety: "Sample", traits: [50; 4] }; shelf_size]
+  for slot, wiggle in wiggles {
+    kind: Kind = if slot < 4 { :muffin } else { :puppy }
+    shelf[slot] = Arrival { ..shelf[slot], id: slot, kind, traits: [50, 50, 50, wiggle] }
+  }
 
   Gate { shelf, weights: [1, 1, 1, 1] }
 }

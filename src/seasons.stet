@@ -1,8 +1,7 @@
 // Makes the arrivals. Each depends only on the game's seed and its own id, so nothing that the
 // player does can change what comes next.
-import arrays
 import random
-import ./arrival { Arrival, Kind, Level, Trait, max_level }
+import ./arrival { Arrival, Kind, Level, Trait, Traits, max_level }
 import ./fashions { Fashion, Season, scatter }
 import ./gate { shelf_size }
 
@@ -47,15 +46,16 @@ fn blend(from: Level, to: Level, progress: Progress) -> Level {
 fn Drift.make(self, id: Int, kind: Kind, variety_index: Int, edit rng: random.Rng) -> Arrival {
   from = @from.variety(kind, variety_index)
   to = @to.variety(kind, variety_index)
-  traits = arrays.map(Trait.all, measured => {
+  var traits: Traits = [0; 4]
+  for index, measured in Trait.all {
     offset = rng.between(-scatter, scatter)
     wild_level = rng.between(0, max_level)
-    blend(
-      if @from.wild == measured { wild_level } else { from.typical[Int(measured)] + offset },
-      if @to.wild == measured { wild_level } else { to.typical[Int(measured)] + offset },
+    traits[index] = blend(
+      if @from.wild == measured { wild_level } else { from.typical[index] + offset },
+      if @to.wild == measured { wild_level } else { to.typical[index] + offset },
       @progress,
     )
-  })
+  }
 
   Arrival {
     id,
@@ -79,7 +79,10 @@ pub fn arrival_at(seed: Int, id: Int) -> Arrival {
 pub fn opening_shelf(seed: Int) -> [Arrival; shelf_size] {
   var rng = random.new(seed)
   drift = drift_at(seed, 0)
-  arrays.map([0, 1, 2, 3, 4, 5, 6, 7], slot => {
-    drift.make(-1 - slot, Kind.all[slot / 4], slot / 2 % 2, edit rng)
-  })
+  var shelf = [drift.make(-1, :muffin, 0, edit rng); shelf_size]
+  for slot in 1..shelf_size {
+    shelf[slot] = drift.make(-1 - slot, Kind.all[slot / 4], slot / 2 % 2, edit rng)
+  }
+
+  shelf
 }

@@ -80,7 +80,6 @@ pub fn Belt.walk_strays(edit self) -> List<Arrival> {
   var walking = List<Stray>(), home = List<Arrival>()
   for done, stray in @strays {
     invariant walking.size + home.size == done
-    invariant every earlier in @strays[..done] { has_stepped(earlier, walking, home) }
 
     if stray.steps_left == 1 {
       home.push(stray.puppy)

@@ -114,5 +114,7 @@ pub proof fn ignores_traits_at_zero(gate: Gate, a: Traits, b: Traits) {
 
   prove gate.judge(a).voters[0].slot == gate.judge(b).voters[0].slot
   prove gate.judge(a).voters[1].slot == gate.judge(b).voters[1].slot
+
+  // The prover can do without this step, but it completes the argument: the same three vote.
   prove gate.judge(a).voters[2].slot == gate.judge(b).voters[2].slot
 }

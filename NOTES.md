@@ -14,3 +14,18 @@
 5. Only I change the shelf and the dials, and a trait that I turn down to 0 counts for nothing.
 6. Muffins and puppies change slowly enough that I can keep up, and far enough that I have to.
 7. The map shows what the gate would really do, as it's set now.
+
+## Other rules
+- The gap between an arrival and an example is the difference in each trait (0 to 99) times its dial
+  (0 to 5), added up. Of two examples with the same gap, the higher on the shelf votes first. So with
+  every dial at 0, the top three vote.
+- Only an arrival that has passed the gate can be shelved, as what it really is, and not in two slots
+  at once. The shelf may be all of one kind.
+- A picked arrival stays picked while the belt runs on. Shelving it goes back to the newest.
+- A verdict is shown as it was given, with the gaps that it had then. A voter that has left its slot
+  has a dash for a number.
+- A season is 50 arrivals. It drifts over the first 32 to one of its two fashions, which the seed picks.
+  Nothing that the player does changes what arrives.
+- The map plots two traits, and borrows the other two from the nearest recent arrival on it.
+- The report gives one star from 70%, two from 80% and three from 90%.
+- The belt waits behind the help and the report, and while the window is too small.

@@ -1,5 +1,5 @@
 // The state of the interface, and what the player can do to it. There are no ports here.
-import ./arrival { Arrival }
+import ./arrival { Arrival, Trait }
 import ./belt { Sorting }
 import ./confusion { Axes }
 import ./game { Game }
@@ -17,20 +17,23 @@ pub data Swap { slot: Slot, removed: Arrival }
 
 pub type Card = help | report(Report)
 
-pub data App {
-  game: Game,
+pub type App {
+  pub readonly game: Game,
   this_year: Report = Report {},
-  card: Card? = :help,
-  pace: Pace = :steady,
-  is_paused: Bool = false,
-  last_home: Arrival? = none,
+  pub card: Card? = :help,
+  pub readonly pace: Pace = :steady,
+  pub is_paused: Bool = false,
+  pub readonly last_home: Arrival? = none,
   // The arrival that the player has picked. It's a copy, so it stays picked however far the belt
   // runs on. While it's none, the screen follows the newest.
-  picked: Sorting? = none,
+  pub picked: Sorting? = none,
   last_swap: Swap? = none,
-  axes: Axes = Axes.new(),
-  notice: Text = "",
+  pub axes: Axes = Axes.new(),
+  pub notice: Text = "",
 }
+  // Only the player changes the shelf and the dials. This binds methods that are added later, too.
+  claim every method except [swap_into, undo_swap] { @game.gate.shelf == old @game.gate.shelf }
+  claim every method except [turn_dial] { @game.gate.weights == old @game.gate.weights }
 
 pub fn App.new(seed: Int) -> App { App { game: Game.new(seed) } }
 
@@ -46,6 +49,8 @@ fn App.score(edit self, sorted: Sorting) {
     @card = :report(replace(edit @this_year, next_year))
   }
 }
+
+pub fn App.turn_dial(edit self, dial: Trait, notches: Int) { @game.turn_dial(dial, notches) }
 
 // The pace stops at the slowest and at the fastest.
 pub fn App.change_pace(edit self, notches: Int) {

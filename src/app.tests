@@ -101,3 +101,14 @@ test "picking a mistake passes over one that has just been shelved" {
   state.pick_mistake()
   expect state.chosen() == mistakes[1]
 }
+
+test "the shelf and the dials stay as the player left them, year after year" {
+  var state = app_after(5)
+  state.swap_into(2)
+  state.turn_dial(:spots, 1)
+  left = state.game.gate
+  for _ in 0..5 * year_length * game.spacing {
+    state.step()
+    expect state.game.gate == left
+  }
+}

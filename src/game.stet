@@ -84,6 +84,12 @@ pub fn Game.shelve(edit self, slot: Slot, take example: Arrival) -> Arrival? {
 
 // A dial stops at each end of its range.
 pub fn Game.turn_dial(edit self, dial: Trait, notches: Int) {
+  spec turned = (old @gate).weights[Int(dial)] + notches
+  claim every index in 0..4 {
+    @gate.weights[index]
+      == if index == Int(dial) and 0 <= turned <= 5 { turned } else { (old @gate).weights[index] }
+  }
+
   claim @gate.shelf == old @gate.shelf and @belt == old @belt and @recent == old @recent
 
   if Weight.of(@gate.weights[Int(dial)] + notches) is some(weight) {

@@ -23,6 +23,17 @@ const key_reminder = "←→ pick  m mistake  1-8 shelve  rwsg/RWSG dials  Space
 
 // This runs again after every key or timer, so it changes the state only inside a handler.
 pub fn show(edit state: App) {
+  // Only their own keys change the shelf and the dials. No timer, card or other key does.
+  claim if state.game.gate.shelf != old state.game.gate.shelf {
+    any ui.is_pressed(key) returned is_down { is_down and key is :char('1'..='8' | 'u') }
+  }
+
+  claim if state.game.gate.weights != old state.game.gate.weights {
+    any ui.is_pressed(key) returned is_down {
+      is_down and key is :char('r' | 'w' | 's' | 'g' | 'R' | 'W' | 'S' | 'G')
+    }
+  }
+
   ui.with_size((columns, rows) => {
     if columns < min_columns or rows < min_rows {
       ui.text("The belt is waiting for a window of {min_columns} by {min_rows}. Press q to quit.")
@@ -76,8 +87,8 @@ fn handle_keys(edit state: App) {
 
   for dial in Trait.all {
     (up, down) = dial_keys(dial)
-    if ui.is_pressed(:char(up)) { state.game.turn_dial(dial, 1) }
-    if ui.is_pressed(:char(down)) { state.game.turn_dial(dial, -1) }
+    if ui.is_pressed(:char(up)) { state.turn_dial(dial, 1) }
+    if ui.is_pressed(:char(down)) { state.turn_dial(dial, -1) }
   }
 
   if ui.is_pressed(:char('x')) { state.axes = state.axes.with_next_across() }

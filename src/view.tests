@@ -7,7 +7,8 @@ data Player { state: App, session: ui.Session }
 
 // The player has already put the opening help away.
 fn Player.new(size: (Int, Int) = (80, 24)) -> Player {
-  var player = Player { state: App { ..App.new(1), card: none }, session: ui.Session.new(size) }
+  var player = Player { state: App.new(1), session: ui.Session.new(size) }
+  player.state.card = none
   _ = player.screen()
   player
 }

@@ -35,9 +35,29 @@ pub type App {
   claim every method except [swap_into, undo_swap] { @game.gate.shelf == old @game.gate.shelf }
   claim every method except [turn_dial] { @game.gate.weights == old @game.gate.weights }
 
+  // Nothing that the player does changes the belt, the tallies or a verdict that has been given.
+  claim every method except [step] {
+    @game.belt == old @game.belt and @game.recent == old @game.recent
+  }
+
 pub fn App.new(seed: Int) -> App { App { game: Game.new(seed) } }
 
 pub fn App.step(edit self) {
+  claim game.has_run_one_step(old @game, @game)
+
+  // Every stray is a step nearer or is home, and the puppy that's greeted is one that set off.
+  claim every stray in old @game.belt.strays {
+    stray.steps_left == 1 or belt.has_stepped(stray, @game.belt.strays, [])
+  }
+
+  claim if (old @game).belt.strays.any(stray => stray.steps_left == 1) {
+    @last_home is some(puppy) and belt.is_on_last_step(puppy, old @game.belt.strays)
+  } else {
+    @last_home == old @last_home
+  }
+
+  claim @picked == old @picked
+
   for puppy in @game.step() { @last_home = puppy }
   if @game.phase == 0 and @game.recent.last() is some(sorted) { @score(sorted) }
 }

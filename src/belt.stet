@@ -14,7 +14,11 @@ pub data Stray { puppy: Arrival, steps_left: StepsLeft }
 // An arrival that has passed the gate, and the verdict that it got then.
 pub data Sorting { arrival: Arrival, verdict: Verdict }
 
-pub fn Sorting.is_right(self) -> Bool { @verdict.bin == bin_for(@arrival.kind) }
+pub fn Sorting.is_right(self) -> Bool {
+  claim result == ((@arrival.kind == :puppy) == (@verdict.bin == :box))
+
+  @verdict.bin == bin_for(@arrival.kind)
+}
 
 pub type Belt {
   pub readonly riders: List<Arrival>,  // The first is nearest to the gate.
@@ -71,10 +75,15 @@ pub spec fn has_stepped(stray: Stray, walking: [Stray], home: [Arrival]) -> Bool
   }
 }
 
+pub spec fn is_on_last_step(puppy: Arrival, strays: [Stray]) -> Bool {
+  any stray in strays { stray.puppy == puppy and stray.steps_left == 1 }
+}
+
 // Moves every stray one step, and returns the puppies that have reached home.
 pub fn Belt.walk_strays(edit self) -> List<Arrival> {
   claim every stray in old @strays { has_stepped(stray, @strays, result) }
   claim @home_count == old @home_count + result.size
+  claim every puppy in result { is_on_last_step(puppy, old @strays) }
   claim @tallies == old @tallies and @riders == old @riders
 
   var walking = List<Stray>(), home = List<Arrival>()

@@ -34,6 +34,44 @@ pub fn Game.new(seed: Int) -> Game {
 // The number of the season that the next arrival at the gate belongs to.
 pub fn Game.season(self) -> Int { seasons.season_of(@belt.tallies.total()) }
 
+// All that a step of the belt has to do, apart from walking the strays.
+pub spec fn has_run_one_step(before: Game, after: Game) -> Bool {
+  if after.seed != before.seed or after.phase != (before.phase + 1) % spacing { return false }
+  if after.phase != 0 {
+    return after.belt.riders == before.belt.riders
+      and after.belt.tallies == before.belt.tallies
+      and after.recent == before.recent
+  }
+
+  sorted = after.recent.last() else return false
+  is_judged(before, after, sorted)
+    and is_counted(before, after, sorted)
+    and is_sent_home(after, sorted)
+}
+
+// The first rider gets the gate's verdict, which is kept along with the earlier ones.
+spec fn is_judged(before: Game, after: Game, sorted: Sorting) -> Bool {
+  forgotten = Int(before.recent.size >= recent_count)
+  (before.belt.riders.is_empty() or sorted.arrival == before.belt.riders[0])
+    and sorted.verdict == before.gate.judge(sorted.arrival.traits)
+    and after.recent == before.recent[forgotten..] + [sorted]
+}
+
+// Its own tally goes up by one, and no other does.
+spec fn is_counted(before: Game, after: Game, sorted: Sorting) -> Bool {
+  every kind: arrival.Kind, bin: gate.Bin {
+    after.belt.tallies.of(kind, bin)
+      == before.belt.tallies.of(kind, bin)
+        + Int(kind == sorted.arrival.kind and bin == sorted.verdict.bin)
+  }
+}
+
+// If it's a puppy in the basket, it sets off for home, just as it is.
+spec fn is_sent_home(after: Game, sorted: Sorting) -> Bool {
+  if sorted.arrival.kind == :muffin or sorted.verdict.bin == :box { return true }
+  any stray in after.belt.strays { stray.puppy == sorted.arrival }
+}
+
 // Moves the belt one step, and returns the puppies that have just come home.
 pub fn Game.step(edit self) -> List<Arrival> {
   // The gate never learns or forgets by itself.
@@ -41,12 +79,15 @@ pub fn Game.step(edit self) -> List<Arrival> {
 
   // No stray is ever left standing.
   claim every stray in old @belt.strays { belt.has_stepped(stray, @belt.strays, result) }
+  claim every puppy in result { belt.is_on_last_step(puppy, old @belt.strays) }
 
   // A step sorts one arrival or none, and the verdict that it got is kept to be shown.
   claim @belt.tallies.total() == old @belt.tallies.total() + Int(@phase == 0)
   claim if @phase == 0 {
     @recent.last() is some(last) and last.verdict == @gate.judge(last.arrival.traits)
   }
+
+  claim has_run_one_step(old self, self)
 
   home = @belt.walk_strays()
   @phase = (@phase + 1) % spacing

@@ -10,6 +10,13 @@ pub data Tallies {
 }
 
 pub fn Tallies.of(self, kind: Kind, bin: Bin) -> Size {
+  // The claims about counting all go through here, so they can't tell if two names are swapped.
+  claim if kind == :muffin {
+    result == if bin == :basket { @muffins_in_basket } else { @muffins_in_box }
+  } else {
+    result == if bin == :basket { @puppies_in_basket } else { @puppies_in_box }
+  }
+
   match (kind, bin) {
     (:muffin, :basket) => @muffins_in_basket
     (:muffin, :box) => @muffins_in_box

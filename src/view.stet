@@ -34,6 +34,9 @@ pub fn show(edit state: App) {
     }
   }
 
+  // The view can't start the game afresh, or touch the tallies except by running the belt.
+  claim state.game.belt == old state.game.belt or App.step called
+
   ui.with_size((columns, rows) => {
     if columns < min_columns or rows < min_rows {
       ui.text("The belt is waiting for a window of {min_columns} by {min_rows}. Press q to quit.")

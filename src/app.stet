@@ -3,7 +3,7 @@ import ./arrival { Arrival, Trait }
 import ./belt { Sorting }
 import ./confusion { Axes }
 import ./game { Game }
-import ./gate { Slot }
+import ./gate { Gate, Slot }
 import ./report { Report, year_length }
 
 pub table Pace | step_time: Duration {
@@ -31,6 +31,9 @@ pub type App {
   pub axes: Axes = Axes.new(),
   pub notice: Text = "",
 }
+  // The last swap can always be undone, since what it removed hasn't come back some other way.
+  claim if @last_swap is some(last) { not @game.is_shelved(last.removed) }
+
   // Only the player changes the shelf and the dials. This binds methods that are added later, too.
   claim every method except [swap_into, undo_swap] { @game.gate.shelf == old @game.gate.shelf }
   claim every method except [turn_dial] { @game.gate.weights == old @game.gate.weights }
@@ -103,8 +106,20 @@ pub fn App.pick_mistake(edit self) {
   @picked = mistake
 }
 
+spec fn is_swap(before: Gate, after: Gate, slot: Slot, example: Arrival) -> Bool {
+  after.shelf[..] == before.shelf.with_item_at(slot, example)
+}
+
 // Puts the chosen arrival in this slot, and goes back to following the belt.
 pub fn App.swap_into(edit self, slot: Slot) {
+  // It goes in as what it really is, and the gate that undo would bring back is the one before.
+  claim if (old self).chosen() is some(past) and not (old @game).is_shelved(past.arrival) {
+    is_swap(old @game.gate, @game.gate, slot, past.arrival)
+      and @last_swap == Swap { slot, removed: (old @game).gate.shelf[slot] }
+  } else {
+    @game.gate == old @game.gate and @last_swap == old @last_swap
+  }
+
   chosen = @chosen() else return @tell("Wait for an arrival to pass the gate, and then shelve it.")
   name = chosen.arrival.variety
   removed =
@@ -116,6 +131,13 @@ pub fn App.swap_into(edit self, slot: Slot) {
 }
 
 pub fn App.undo_swap(edit self) {
+  claim never panics
+  claim if old @last_swap is some(last) {
+    is_swap(old @game.gate, @game.gate, last.slot, last.removed)
+  } else {
+    @game.gate == old @game.gate
+  }
+
   last = @last_swap.take() else return @tell("There's no swap to undo.")
   _ = @game.shelve(last.slot, last.removed) else panic("the shelf hasn't changed since that swap")
   @tell("Slot {last.slot + 1}: {last.removed.variety} is back.")

@@ -1,7 +1,7 @@
 // One game: the seasons feed the belt, the belt feeds the gate, and the player tends the gate.
 import ./arrival { Arrival, Trait }
 import ./belt { Belt, Sorting }
-import ./gate { Gate, Slot, Weight, bin_for }
+import ./gate { Gate, Slot, Weight, bin_for, shelf_size }
 import ./seasons
 
 // The belt takes this many steps between one arrival and the next.
@@ -22,6 +22,8 @@ pub type Game {
   pub readonly phase: Phase = 0,
   pub readonly recent: List<Sorting> = [],  // oldest first
 }
+  // No example is on the shelf twice, where it would get two votes.
+  claim every a in 0..shelf_size, b in 0..a { @gate.shelf[a].id != @gate.shelf[b].id }
 
 pub fn Game.new(seed: Int) -> Game {
   Game {
@@ -113,7 +115,7 @@ pub fn Game.shelve(edit self, slot: Slot, take example: Arrival) -> Arrival? {
     @gate == old @gate
   }
 
-  claim every other in 0..gate.shelf_size {
+  claim every other in 0..shelf_size {
     other == slot or @gate.shelf[other] == (old @gate).shelf[other]
   }
 

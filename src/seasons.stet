@@ -77,6 +77,8 @@ pub fn arrival_at(seed: Int, id: Int) -> Arrival {
 
 // Two of each opening variety. They never rode the belt, so their ids are below 0.
 pub fn opening_shelf(seed: Int) -> [Arrival; shelf_size] {
+  claim every slot in 0..shelf_size { result[slot].id == -1 - slot }
+
   var rng = random.new(seed)
   drift = drift_at(seed, 0)
   var shelf = [drift.make(-1, :muffin, 0, edit rng); shelf_size]

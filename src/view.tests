@@ -1,48 +1,5 @@
-// A Session runs the view with no terminal.
-
-import ./game
 import ./fashions
-
-data Player { state: App, session: ui.Session }
-
-// The player has already put the opening help away.
-fn Player.new(size: (Int, Int) = (80, 24)) -> Player {
-  var player = Player { state: App.new(1), session: ui.Session.new(size) }
-  player.state.card = none
-  _ = player.screen()
-  player
-}
-
-fn Player.screen(edit self) -> Text {
-  frame = @session.render((edit provider) => with ui.View = edit provider { show(edit @state) })
-  frame.text()
-}
-
-fn Player.press(edit self, keys: Str) {
-  @session.send_keys(keys)
-  _ = @screen()
-}
-
-fn Player.wait(edit self, time: Duration) {
-  for _ in 0..time.ms() / 20 {
-    @session.advance(20ms)
-    _ = @screen()
-  }
-}
-
-// This runs the belt without the view, which is much quicker than waiting.
-fn Player.skip_arrivals(edit self, count: Int) {
-  for _ in 0..count * game.spacing { @state.step() }
-}
-
-fn Player.sorted_count(self) -> Int { @state.game.belt.tallies.total() }
-
-// The words of the first line that contains `text`, from there on.
-fn Player.words_from(edit self, text: Str) -> Text {
-  screen = @screen()
-  (_, some(rest)) = screen.cut_text(text) else panic("{text} isn't on the screen:\n{screen}")
-  rest.cut('\n').0.words().list().join(" ")
-}
+import ./playing { Player, columns_of, left, right }
 
 test "the belt runs by itself, and Space stops and starts it" {
   var player = Player.new()
@@ -114,9 +71,6 @@ test "the shelf shows each example's traits" {
   expect shown.first_items(4) == player.state.game.gate.shelf[7].traits.map(level => Int(level))
 }
 
-const left = "\x1b[D"
-const right = "\x1b[C"
-
 // The rows under "swayed", each as its slot, kind and variety, and then its gap.
 fn Player.shown_voters(edit self) -> List<Text> {
   screen = @screen()
@@ -125,12 +79,6 @@ fn Player.shown_voters(edit self) -> List<Text> {
   lines[heading + 1..heading + 4].map(line => {
     "{columns_of(line, 0, 16)} {columns_of(line, shelf.note_column - 1, shelf.width)}"
   })
-}
-
-fn columns_of(line: Str, from: Int, to: Int) -> Text {
-  var part = ""
-  for char in line.pad_end(to).char_list()[from..to] { part.push_char(char) }
-  part.trim()
 }
 
 test "every recent arrival can be picked, and shows the examples that swayed the gate" {

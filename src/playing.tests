@@ -1,0 +1,56 @@
+// Plays the game through its view, with no terminal.
+import extra/term_ui as ui
+import ./app { App }
+import ./game
+import ./view
+
+pub const left = "\x1b[D"
+pub const right = "\x1b[C"
+
+pub data Player { state: App, session: ui.Session }
+
+// The player has already put the opening help away.
+pub fn Player.new(size: (Int, Int) = (80, 24), seed: Int = 1) -> Player {
+  var player = Player { state: App.new(seed), session: ui.Session.new(size) }
+  player.state.card = none
+  _ = player.screen()
+  player
+}
+
+pub fn Player.screen(edit self) -> Text {
+  frame =
+    @session.render((edit provider) => with ui.View = edit provider { view.show(edit @state) })
+  frame.text()
+}
+
+pub fn Player.press(edit self, keys: Str) {
+  @session.send_keys(keys)
+  _ = @screen()
+}
+
+pub fn Player.wait(edit self, time: Duration) {
+  for _ in 0..time.ms() / 20 {
+    @session.advance(20ms)
+    _ = @screen()
+  }
+}
+
+// This runs the belt without the view, which is much quicker than waiting.
+pub fn Player.skip_arrivals(edit self, count: Int) {
+  for _ in 0..count * game.spacing { @state.step() }
+}
+
+pub fn Player.sorted_count(self) -> Int { @state.game.belt.tallies.total() }
+
+// The words of the first line that contains `text`, from there on.
+pub fn Player.words_from(edit self, text: Str) -> Text {
+  screen = @screen()
+  (_, some(rest)) = screen.cut_text(text) else panic("{text} isn't on the screen:\n{screen}")
+  rest.cut('\n').0.words().list().join(" ")
+}
+
+pub fn columns_of(line: Str, from: Int, to: Int) -> Text {
+  var part = ""
+  for char in line.pad_end(to).char_list()[from..to] { part.push_char(char) }
+  part.trim()
+}

@@ -1,0 +1,100 @@
+// A slow, plain version of the game, written from NOTES.md and README.md. It takes its arrivals
+// from the real seasons and shares nothing else, so that one slip can't change both.
+import ./arrival { Arrival, Kind, Trait, Traits }
+import ./seasons
+
+pub type Steps = Int where 1 <= it <= 400
+pub type SlotIndex = Int where 0 <= it < 8
+
+pub type Move =
+  | run(Steps)
+  | pick_older
+  | pick_newer
+  | pick_mistake
+  | follow_newest
+  | shelve(SlotIndex)
+  | undo
+  | turn_up(Trait)
+  | turn_down(Trait)
+
+pub data Vote { gap: Int, slot: Int, example: Arrival }
+
+// An arrival, and the three votes that it got.
+pub data Passing { arrival: Arrival, votes: List<Vote> }
+
+pub fn Passing.taken_for(self) -> Kind {
+  if @votes.count(vote => vote.example.kind == :muffin) >= 2 { :muffin } else { :puppy }
+}
+
+pub fn Passing.is_mistake(self) -> Bool { @taken_for() != @arrival.kind }
+
+pub data PlainGame {
+  seed: Int,
+  shelf: List<Arrival>,
+  dials: List<Int> = [2, 2, 2, 2],
+  steps: Int = 0,
+  history: List<Passing> = [],  // every arrival so far, so an id is an index
+  picked_id: Int? = none,
+  shelf_before_swap: List<Arrival>? = none,
+}
+
+pub fn PlainGame.new(seed: Int) -> PlainGame {
+  PlainGame { seed, shelf: copy seasons.opening_shelf(seed)[..] }
+}
+
+// The whole shelf, from the most alike to the least.
+pub fn PlainGame.ranking(self, traits: Traits) -> List<Vote> {
+  var votes = List<Vote>()
+  for slot, example in @shelf {
+    var gap = 0
+    for index, dial in @dials { gap += dial * (example.traits[index] - traits[index]).abs() }
+    votes.push(Vote { gap, slot, example })
+  }
+
+  votes.sort_by(vote => (vote.gap, vote.slot))
+  votes
+}
+
+// What the gate would do with this arrival, as it's set now.
+pub fn PlainGame.try_out(self, rider: Arrival) -> Passing {
+  var votes = @ranking(rider.traits)
+  votes.truncate(3)
+  Passing { arrival: rider, votes }
+}
+
+pub fn PlainGame.recent(self) -> [Passing] { @history.last_items(20) }
+pub fn PlainGame.chosen(self) -> Passing? { @history.get(@picked_id else @history.size - 1) }
+
+pub fn PlainGame.make(edit self, move: Move) {
+  recent_ids = @recent().map(past => past.arrival.id)
+  match move {
+    :run(steps) => {
+      @steps += steps
+      for id in @history.size..@steps / 8 { @history.push(@try_out(seasons.arrival_at(@seed, id))) }
+    }
+    :pick_older => if @chosen() is some(current) {
+      id = current.arrival.id
+      @picked_id = if recent_ids.has(id - 1) { id - 1 } else { id }
+    }
+    :pick_newer => if @picked_id is some(current) {
+      @picked_id = recent_ids.filter(id => id > current).min()
+    }
+    :pick_mistake => {
+      mistakes = recent_ids.filter(id => {
+        @history[id].is_mistake() and not @shelf.has(@history[id].arrival)
+      })
+
+      earlier = mistakes.filter(id => id < (@picked_id else 0))
+      @picked_id = earlier.max() else mistakes.max() else @picked_id
+    }
+    :follow_newest => @picked_id = none
+    :shelve(slot) => if @chosen() is some(past) and not @shelf.has(past.arrival) {
+      @shelf_before_swap = @shelf
+      @shelf[slot] = past.arrival
+      @picked_id = none
+    }
+    :undo => if @shelf_before_swap.take() is some(before) { @shelf = before }
+    :turn_up(dial) => @dials[Int(dial)] = min(@dials[Int(dial)] + 1, 5)
+    :turn_down(dial) => @dials[Int(dial)] = max(@dials[Int(dial)] - 1, 0)
+  }
+}

@@ -1,0 +1,101 @@
+// Makes the same moves in the real game and in the plain one, and after each, compares the screen
+// with what the plain game says that it should show.
+import random
+import ./arrival { Arrival, Kind, Trait }
+import ./plain_game { Move, Passing, PlainGame }
+import ./playing { Player, columns_of, left, right }
+
+type Moves = List<Move> where it.size <= 20
+
+test "the screen agrees with the plain game, whatever is played" (seed: Int, moves: Moves) {
+  play(seed, (80, 24), moves)
+}
+
+// Generated games are short. These go on into their third year, with a well-used shelf.
+test "the screen agrees with the plain game through a long game" {
+  set_time_limit(120s)
+  (seed, size) = each((1, (80, 24)), (2, (80, 24)), (3, (101, 29)))
+  var rng = random.new(seed)
+  moves = List.filled_by(200, _ => random_move(edit rng))
+  expect moves.sum(move => if move is :run(steps) { Int(steps) } else { 0 }) > 2 * 200 * 8
+  play(seed, size, moves)
+}
+
+fn random_move(edit rng: random.Rng) -> Move {
+  match rng.below(13) {
+    0 => :pick_older
+    1 => :pick_newer
+    2 | 3 => :pick_mistake
+    4 => :follow_newest
+    5 | 6 => :shelve(rng.below(8))
+    7 => :undo
+    8 => :turn_up(Trait.all[rng.below(4)])
+    9 => :turn_down(Trait.all[rng.below(4)])
+    else => :run(rng.between(1, 200))
+  }
+}
+
+fn play(seed: Int, size: (Int, Int), moves: [Move]) {
+  var player = Player.new(size, seed), plain = PlainGame.new(seed)
+  expect_screen(player.screen(), plain)
+  for move in moves {
+    make(edit player, move)
+    plain.make(move)
+    expect_screen(player.screen(), plain)
+  }
+}
+
+fn make(edit player: Player, move: Move) {
+  match move {
+    :run(steps) => {
+      for _ in 0..steps { player.state.step() }
+      if player.screen().contains("inspector's report") { player.press("\r") }
+    }
+    :pick_older => player.press(left)
+    :pick_newer => player.press(right)
+    :pick_mistake => player.press("m")
+    :follow_newest => player.press("\x1b")
+    :shelve(slot) => player.press("{slot + 1}")
+    :undo => player.press("u")
+    :turn_up(dial) => player.press(["r", "w", "s", "g"][Int(dial)])
+    :turn_down(dial) => player.press(["R", "W", "S", "G"][Int(dial)])
+  }
+}
+
+fn expect_screen(screen: Str, plain: PlainGame) {
+  lines = screen.lines()
+  expect_shelf(lines[8..17].map(line => words_in(line, 0, 49)), plain)
+}
+
+// What's in these columns, with one space between its words.
+fn words_in(line: Str, from: Int, to: Int) -> Text {
+  columns_of(line, from, to).words().list().join(" ")
+}
+
+fn letter(kind: Kind) -> Str {
+  if kind == :muffin { "m" } else { "p" }
+}
+
+// Its kind, its variety, and a bar and a number for each trait.
+fn described(example: Arrival) -> Text {
+  bars = "▁▂▃▄▅▆▇".char_list()
+  levels = example.traits.map(level => "{bars[level * 7 / 100]} {level}")
+  "{letter(example.kind)} {example.variety} {levels.join(" ")}"
+}
+
+fn expect_shelf(rows: [Text], plain: PlainGame) {
+  dials = plain.dials.map(dial => "●".repeat(dial) + "·".repeat(5 - dial))
+  expect rows[0] == "counts for {dials.join(" ")}"
+  for slot, example in plain.shelf {
+    age = plain.history.count(past => past.arrival.id > example.id)
+    blame = plain.recent().count(past => has_misled(example, past))
+    note = if blame > 0 { " ✗{blame}" } else { "" }
+    expect rows[slot + 1] == "{slot + 1} {described(example)} {age}{note}"
+  }
+}
+
+fn has_misled(example: Arrival, past: Passing) -> Bool {
+  past.is_mistake()
+    and example.kind == past.taken_for()
+    and past.votes.any(vote => vote.example == example)
+}

@@ -65,6 +65,10 @@ fn make(edit player: Player, move: Move) {
 fn expect_screen(screen: Str, plain: PlainGame) {
   lines = screen.lines()
   expect_shelf(lines[8..17].map(line => words_in(line, 0, 49)), plain)
+
+  // A taller window has a blank row under the shelf.
+  top = if lines[17].starts_with(" Recent") { 17 } else { 18 }
+  expect_reasons(lines[top..top + 6].map(line => words_in(line, 0, 49)), plain)
 }
 
 // What's in these columns, with one space between its words.
@@ -98,4 +102,38 @@ fn has_misled(example: Arrival, past: Passing) -> Bool {
   past.is_mistake()
     and example.kind == past.taken_for()
     and past.votes.any(vote => vote.example == example)
+}
+
+fn mark(past: Passing) -> Text {
+  kind = letter(past.arrival.kind)
+  if past.is_mistake() { kind.upper_ascii() } else { kind }
+}
+
+fn tick(past: Passing) -> Str {
+  if past.is_mistake() { "✗" } else { "✓" }
+}
+
+fn bin_name(past: Passing) -> Str {
+  if past.taken_for() == :muffin { "basket" } else { "box" }
+}
+
+fn expect_reasons(rows: [Text], plain: PlainGame) {
+  shown = plain.chosen() else {
+    expect rows[1] == "Nothing has passed the gate yet."
+    return
+  }
+
+  strip = plain.recent().map(past => if past == shown { "[{mark(past)}]" } else { mark(past) })
+  expect rows[0].replace(" ", "").replace("─", "") == "Recent{strip.join("")}"
+  expect rows[1] == "▸ {described(shown.arrival)} {tick(shown)} {bin_name(shown)}"
+
+  is_unanimous = shown.votes.all(vote => vote.example.kind == shown.taken_for())
+  now = plain.try_out(shown.arrival)
+  change = if now.taken_for() == shown.taken_for() { "" } else { " (now: {bin_name(now)})" }
+  expect rows[2] == "swayed {if is_unanimous { "3 to 0" } else { "2 to 1" }} by{change} gap"
+
+  for index, vote in shown.votes {
+    number = if plain.shelf[vote.slot] == vote.example { "{vote.slot + 1}" } else { "-" }
+    expect rows[index + 3] == "{number} {described(vote.example)} {vote.gap}"
+  }
 }

@@ -1,4 +1,5 @@
 import ./fashions
+import ./game
 import ./playing { Player, columns_of, left, right }
 
 test "the belt runs by itself, and Space stops and starts it" {
@@ -35,7 +36,14 @@ test "a misdirected puppy is seen to trot home" {
   var player = Player.new()
   while player.state.game.belt.strays.is_empty() { player.state.step() }
   expect player.words_from("kennel").starts_with("U^.^U")
-  player.skip_arrivals(3)
+
+  var distances = List<Int>()
+  for _ in 0..3 * game.spacing {
+    distances.push(player.screen().lines()[2].find_bytes("U^.^U") else panic("it has vanished"))
+    player.state.step()
+  }
+
+  expect distances.reversed().is_sorted() and distances[0] - distances[distances.size - 1] > 20
   expect player.screen().contains("is home safe (1)")
 }
 

@@ -4,6 +4,7 @@ import random
 import ./arrival { Arrival, Kind, Trait }
 import ./plain_game { Move, Passing, PlainGame }
 import ./playing { Player, columns_of, left, right }
+import ./seasons
 
 type Moves = List<Move> where it.size <= 20
 
@@ -64,6 +65,15 @@ fn make(edit player: Player, move: Move) {
 
 fn expect_screen(screen: Str, plain: PlainGame) {
   lines = screen.lines()
+  expect_title(lines[0], lines[1], plain)
+
+  gate_column = lines[3].char_list().find('╔') else panic("there's no gate:\n{screen}")
+  expect_lane(lines[2], plain)
+  expect_riders(lines[4], gate_column, plain)
+  expect_gate_and_tallies(
+    lines[4..7].map(line => words_in(line, gate_column, gate_column + 37)),
+    plain,
+  )
   expect_shelf(lines[8..17].map(line => words_in(line, 0, 49)), plain)
 
   // A taller window has a blank row under the shelf.
@@ -136,4 +146,64 @@ fn expect_reasons(rows: [Text], plain: PlainGame) {
     number = if plain.shelf[vote.slot] == vote.example { "{vote.slot + 1}" } else { "-" }
     expect rows[index + 3] == "{number} {described(vote.example)} {vote.gap}"
   }
+}
+
+fn expect_title(title: Str, headline: Str, plain: PlainGame) {
+  season = plain.history.size / 50
+  name = ["spring", "summer", "autumn", "winter"][season % 4]
+  expect title.contains(" {name} of year {season / 4 + 1} ")
+  expect title.count("▪") == plain.history.size % 50 / 5
+  expect headline.trim() == seasons.fashion_of(plain.seed, season).headline
+
+  recent = plain.recent()
+  honesty = title.cut_text("honesty").1?.trim()
+  if recent.is_empty() {
+    expect honesty is none
+  } else {
+    expect honesty == "{100 * recent.count(past => not past.is_mistake()) / recent.size}%"
+  }
+}
+
+fn count_of(passings: [Passing], kind: Kind, taken_for: Kind) -> Int {
+  passings.count(past => past.arrival.kind == kind and past.taken_for() == taken_for)
+}
+
+// The basket is on the first row, and the box on the last.
+fn expect_gate_and_tallies(rows: [Text], plain: PlainGame) {
+  all = plain.history
+  (basket_sign, box_sign) = match all.last() {
+    none => ("║ ║", "║ ║")
+    some(last) if last.taken_for() == :muffin => ("║ {tick(last)} ↗ ║", "║ ║")
+    some(last) => ("║ ║", "║ {tick(last)} ↘ ║")
+  }
+
+  in_basket = "{count_of(all, :muffin, :muffin)} ✓ {count_of(all, :puppy, :muffin)} ✗"
+  in_box = "{count_of(all, :muffin, :puppy)} ✗ {count_of(all, :puppy, :puppy)} ✓"
+  expect rows[0] == "{basket_sign} \\basket/ {in_basket}"
+  expect rows[1].starts_with(box_sign)
+  expect rows[2] == "╩═════╩ |_box__| {in_box}"
+
+  // A puppy's face is in the box just after it has gone there.
+  is_puppy_in_box = all.last() is some(last) and count_of([last], :puppy, :puppy) == 1
+  expect rows[1].contains("U^.^U") == is_puppy_in_box
+}
+
+// The puppies among the next few riders are the ones that will reach the gate.
+fn expect_riders(heads: Str, gate_column: Int, plain: PlainGame) {
+  for place in 1..5 {
+    column = gate_column - 6 - 8 * place + plain.steps % 8
+    coming = seasons.arrival_at(plain.seed, plain.history.size + place)
+    expect (columns_of(heads, column, column + 5) == "U^.^U") == (coming.kind == :puppy)
+  }
+}
+
+// The walk home takes as long as three arrivals do.
+fn expect_lane(lane: Str, plain: PlainGame) {
+  walking = count_of(plain.history.last_items(3), :puppy, :muffin)
+  home = count_of(plain.history, :puppy, :muffin) - walking
+  expect lane.count("U^.^U") == walking
+  expect lane.contains(if home == 0 { "⌂ kennel" } else { " is home safe ({home})" })
+
+  // These head the columns of tallies.
+  expect lane.ends_with("muffins   puppies")
 }

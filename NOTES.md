@@ -26,6 +26,11 @@
   has a dash for a number.
 - A season is 50 arrivals. It drifts over the first 32 to one of its two fashions, which the seed picks.
   Nothing that the player does changes what arrives.
-- The map plots two traits, and borrows the other two from the nearest recent arrival on it.
+- The map plots two traits, and each cell stands for the levels at its middle. It borrows the other two
+  from the nearest recent arrival on it, the newest in a tie, or from the shelf until there are any.
+- A cell is wrong if it goes to the wrong bin for that arrival, and is within 14 levels of it, adding
+  both axes. Or else it's torn if the gaps to each kind's second nearest example are within 15%.
+- A recent arrival's mark on the map is a capital if the gate would get it wrong now. Where marks share
+  a cell, the picked arrival shows first, then a mistake, then a slot's digit.
 - The report gives one star from 70%, two from 80% and three from 90%.
 - The belt waits behind the help and the report, and while the window is too small.

@@ -16,6 +16,8 @@ pub type Move =
   | undo
   | turn_up(Trait)
   | turn_down(Trait)
+  | next_across
+  | next_up
 
 pub data Vote { gap: Int, slot: Int, example: Arrival }
 
@@ -28,6 +30,15 @@ pub fn Passing.taken_for(self) -> Kind {
 
 pub fn Passing.is_mistake(self) -> Bool { @taken_for() != @arrival.kind }
 
+pub fn letter(kind: Kind) -> Str {
+  if kind == :muffin { "m" } else { "p" }
+}
+
+pub fn Passing.mark(self) -> Text {
+  kind = letter(@arrival.kind)
+  if @is_mistake() { kind.upper_ascii() } else { kind }
+}
+
 pub data PlainGame {
   seed: Int,
   shelf: List<Arrival>,
@@ -36,6 +47,8 @@ pub data PlainGame {
   history: List<Passing> = [],  // every arrival so far, so an id is an index
   picked_id: Int? = none,
   shelf_before_swap: List<Arrival>? = none,
+  across: Int = 0,  // The indexes of the traits on the map.
+  up: Int = 3,
 }
 
 pub fn PlainGame.new(seed: Int) -> PlainGame {
@@ -96,5 +109,7 @@ pub fn PlainGame.make(edit self, move: Move) {
     :undo => if @shelf_before_swap.take() is some(before) { @shelf = before }
     :turn_up(dial) => @dials[Int(dial)] = min(@dials[Int(dial)] + 1, 5)
     :turn_down(dial) => @dials[Int(dial)] = max(@dials[Int(dial)] - 1, 0)
+    :next_across => @across = (@across + if (@across + 1) % 4 == @up { 2 } else { 1 }) % 4
+    :next_up => @up = (@up + if (@up + 1) % 4 == @across { 2 } else { 1 }) % 4
   }
 }

@@ -2,7 +2,8 @@
 // with what the plain game says that it should show.
 import random
 import ./arrival { Arrival, Kind, Trait }
-import ./plain_game { Move, Passing, PlainGame }
+import ./plain_game { Move, Passing, PlainGame, letter }
+import ./plain_map
 import ./playing { Player, columns_of, left, right }
 import ./seasons
 
@@ -15,15 +16,32 @@ test "the screen agrees with the plain game, whatever is played" (seed: Int, mov
 // Generated games are short. These go on into their third year, with a well-used shelf.
 test "the screen agrees with the plain game through a long game" {
   set_time_limit(120s)
-  (seed, size) = each((1, (80, 24)), (2, (80, 24)), (3, (101, 29)))
+  (seed, size) = each((1, (80, 24)), (2, (101, 29)), (3, (140, 40)))
   var rng = random.new(seed)
   moves = List.filled_by(200, _ => random_move(edit rng))
   expect moves.sum(move => if move is :run(steps) { Int(steps) } else { 0 }) > 2 * 200 * 8
   play(seed, size, moves)
 }
 
+test "the screen agrees with the plain game on a shelf of one kind, and with every dial at 0" {
+  kind = each(Kind.all)
+  var moves = List<Move>(), slot = 0, id = 0
+  while slot < 8 {
+    moves.push(:run(8))
+    if seasons.arrival_at(1, id).kind == kind {
+      moves.push(:shelve(slot))
+      slot += 1
+    }
+
+    id += 1
+  }
+
+  for dial in Trait.all { moves.extend([:turn_down(dial), :turn_down(dial), :run(40)]) }
+  play(1, (80, 24), moves)
+}
+
 fn random_move(edit rng: random.Rng) -> Move {
-  match rng.below(13) {
+  match rng.below(15) {
     0 => :pick_older
     1 => :pick_newer
     2 | 3 => :pick_mistake
@@ -32,7 +50,9 @@ fn random_move(edit rng: random.Rng) -> Move {
     7 => :undo
     8 => :turn_up(Trait.all[rng.below(4)])
     9 => :turn_down(Trait.all[rng.below(4)])
-    else => :run(rng.between(1, 200))
+    10 => :next_across
+    11 => :next_up
+    else => :run(rng.between(1, 240))
   }
 }
 
@@ -60,6 +80,8 @@ fn make(edit player: Player, move: Move) {
     :undo => player.press("u")
     :turn_up(dial) => player.press(["r", "w", "s", "g"][Int(dial)])
     :turn_down(dial) => player.press(["R", "W", "S", "G"][Int(dial)])
+    :next_across => player.press("x")
+    :next_up => player.press("y")
   }
 }
 
@@ -79,15 +101,15 @@ fn expect_screen(screen: Str, plain: PlainGame) {
   // A taller window has a blank row under the shelf.
   top = if lines[17].starts_with(" Recent") { 17 } else { 18 }
   expect_reasons(lines[top..top + 6].map(line => words_in(line, 0, 49)), plain)
+
+  // The map fills the rest, as far as the belt goes.
+  width = gate_column + 37 - 50
+  expect_map(lines[7..lines.size - 1].map(line => columns_of(line, 50, 50 + width)), width, plain)
 }
 
 // What's in these columns, with one space between its words.
 fn words_in(line: Str, from: Int, to: Int) -> Text {
   columns_of(line, from, to).words().list().join(" ")
-}
-
-fn letter(kind: Kind) -> Str {
-  if kind == :muffin { "m" } else { "p" }
 }
 
 // Its kind, its variety, and a bar and a number for each trait.
@@ -114,11 +136,6 @@ fn has_misled(example: Arrival, past: Passing) -> Bool {
     and past.votes.any(vote => vote.example == example)
 }
 
-fn mark(past: Passing) -> Text {
-  kind = letter(past.arrival.kind)
-  if past.is_mistake() { kind.upper_ascii() } else { kind }
-}
-
 fn tick(past: Passing) -> Str {
   if past.is_mistake() { "✗" } else { "✓" }
 }
@@ -133,7 +150,7 @@ fn expect_reasons(rows: [Text], plain: PlainGame) {
     return
   }
 
-  strip = plain.recent().map(past => if past == shown { "[{mark(past)}]" } else { mark(past) })
+  strip = plain.recent().map(past => if past == shown { "[{past.mark()}]" } else { past.mark() })
   expect rows[0].replace(" ", "").replace("─", "") == "Recent{strip.join("")}"
   expect rows[1] == "▸ {described(shown.arrival)} {tick(shown)} {bin_name(shown)}"
 
@@ -206,4 +223,20 @@ fn expect_lane(lane: Str, plain: PlainGame) {
 
   // These head the columns of tallies.
   expect lane.ends_with("muffins   puppies")
+}
+
+fn expect_map(rows: [Text], width: Int, plain: PlainGame) {
+  [title, .., across, _, _, rehearsal] = rows else panic("the map has no room")
+  expect title.contains("↑ {Trait.all[plain.up]} (y)")
+    and across == "{Trait.all[plain.across]} (x) →"
+
+  cells = rows[1..rows.size - 4]
+  expect cells == plain_map.rows(plain, width, cells.size)
+  expect rows[rows.size - 3].words().list() == ["··", "basket", "??", "torn"]
+  expect rows[rows.size - 2].words().list() == ["~~", "box", "××", "wrong"]
+
+  recent = plain.recent()
+  right_now = recent.count(past => not plain.try_out(past.arrival).is_mistake())
+  expect rehearsal
+    == if recent.is_empty() { "" } else { "As set now: {right_now} of {recent.size} right" }
 }

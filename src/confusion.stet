@@ -61,8 +61,33 @@ pub fn landmarks(played: Game) -> List<Arrival> {
   played.recent.reversed().map(past => past.arrival)
 }
 
+spec fn gap_on_map(real: Arrival, axes: Axes, point: Point) -> Int {
+  (real.traits[Int(axes.across)] - point.across).abs()
+    + (real.traits[Int(axes.up)] - point.up).abs()
+}
+
+spec fn moved_to(real: Arrival, axes: Axes, point: Point) -> Traits {
+  var traits = real.traits
+  traits[Int(axes.across)] = point.across
+  traits[Int(axes.up)] = point.up
+  traits
+}
+
 pub fn reading_at(sorter: Gate, known: [Arrival], axes: Axes, point: Point) -> Reading {
   require not known.is_empty()
+
+  // It's what the gate would do with the nearest real arrival, if that were moved to this point.
+  claim any real in known {
+    known.all(other => gap_on_map(real, axes, point) <= gap_on_map(other, axes, point))
+      and result.bin == sorter.judge(moved_to(real, axes, point)).bin
+      and (result.confidence == :wrong)
+        == (result.bin != bin_for(real.kind) and gap_on_map(real, axes, point) <= 14)
+  }
+
+  // The map raises no false alarm: where a real arrival is, it's only wrong if the gate is.
+  claim if result.confidence == :wrong and known.any(real => gap_on_map(real, axes, point) == 0) {
+    any real in known { sorter.judge(real.traits).bin != bin_for(real.kind) }
+  }
 
   nearest = known.min_by(real => point.gap_to(axes.point_of(real.traits)))
     else panic("there's at least one")

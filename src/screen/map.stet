@@ -38,11 +38,35 @@ fn middle_level(cell: Int, cell_count: Int) -> Level {
   (2 * cell + 1) * level_count / (2 * cell_count)
 }
 
+// Whether a level is in this cell, where cells are counted from the low end.
+spec fn is_in_cell(level: Int, cell: Int, cell_count: Int) -> Bool {
+  cell * 100 <= level * cell_count < (cell + 1) * 100
+}
+
+// Whether a level is the one that the middle of this cell falls on.
+spec fn is_at_middle(level: Int, cell: Int, cell_count: Int) -> Bool {
+  level * cell_count <= 100 * cell + 50 < (level + 1) * cell_count
+}
+
 fn Grid.middle_of(self, column: Int, row: Int) -> Point {
+  proved require 0 <= column < @columns and 0 <= row < @rows
+  claim is_at_middle(result.across, column, @columns)
+  claim is_at_middle(result.up, @rows - 1 - row, @rows)
+
   Point { across: middle_level(column, @columns), up: middle_level(@rows - 1 - row, @rows) }
 }
 
 fn Grid.put(self, edit frame: Frame, traits: Traits, mark: Run) {
+  // The mark goes in the cell that its traits fall in, with higher levels to the right and above.
+  claim Frame.put called
+  claim before Frame.put(_, x, y, text, _) {
+    if @columns > 0 and @rows > 0 {
+      text == mark.text
+        and is_in_cell(traits[Int(@axes.across)], x, @columns)
+        and is_in_cell(traits[Int(@axes.up)], rows_above + @rows - 1 - y, @rows)
+    }
+  }
+
   point = @axes.point_of(traits)
   column = point.across * @columns / level_count
   row = @rows - 1 - point.up * @rows / level_count
@@ -62,6 +86,8 @@ fn draw_ground(edit frame: Frame, grid: Grid, played: Game) {
 
 // An arrival is marked by what the gate would do with it now, so that mending a mistake shows.
 fn as_now(played: Game, past: Sorting) -> Sorting {
+  claim result.arrival == past.arrival and result.verdict == played.gate.judge(past.arrival.traits)
+
   Sorting { ..past, verdict: played.gate.judge(past.arrival.traits) }
 }
 

@@ -27,6 +27,9 @@ pub fn fashion_of(seed: Int, number: Int) -> Fashion {
 data Drift { from: Fashion, to: Fashion, progress: Progress }
 
 fn drift_at(seed: Int, id: Int) -> Drift {
+  require id >= 0
+  claim never panics
+
   number = season_of(id)
   Drift {
     from: if number == 0 { fashions.opening } else { fashion_of(seed, number - 1) },
@@ -42,37 +45,70 @@ fn blend(from: Level, to: Level, progress: Progress) -> Level {
   (from * (drift_length - progress) + to * progress) / drift_length
 }
 
-// Rolls one muffin or puppy as it would be in both fashions, and blends the two.
-fn Drift.make(self, id: Int, kind: Kind, variety_index: Int, edit rng: random.Rng) -> Arrival {
-  from = @from.variety(kind, variety_index)
-  to = @to.variety(kind, variety_index)
-  var traits: Traits = [0; 4]
-  for index, measured in Trait.all {
-    offset = rng.between(-scatter, scatter)
-    wild_level = rng.between(0, max_level)
-    traits[index] = blend(
-      if @from.wild == measured { wild_level } else { from.typical[index] + offset },
-      if @to.wild == measured { wild_level } else { to.typical[index] + offset },
-      @progress,
-    )
+type Offset = Int where -scatter <= it <= scatter
+type VarietyIndex = Int where 0 <= it < 2
+
+// All that chance decides about one muffin or puppy. The rest is up to the drift.
+data Luck { kind: Kind, variety_index: VarietyIndex, offsets: [Offset; 4], wild_levels: Traits }
+
+fn Luck.roll(kind: Kind, variety_index: VarietyIndex, edit rng: random.Rng) -> Luck {
+  var luck = Luck { kind, variety_index, offsets: [0; 4], wild_levels: [0; 4] }
+  for index in 0..4 {
+    luck.offsets[index] = rng.between(-scatter, scatter)
+    luck.wild_levels[index] = rng.between(0, max_level)
   }
 
+  luck
+}
+
+fn Luck.level_in(self, fashion: Fashion, measured: Trait) -> Level {
+  index = Int(measured)
+  if fashion.wild == measured { return @wild_levels[index] }
+  fashion.variety(@kind, @variety_index).typical[index] + @offsets[index]
+}
+
+// Takes one muffin or puppy as it would be in both fashions, and blends the two.
+fn Drift.level(self, luck: Luck, measured: Trait) -> Level {
+  blend(luck.level_in(@from, measured), luck.level_in(@to, measured), @progress)
+}
+
+fn Drift.make(self, id: Int, luck: Luck) -> Arrival {
+  var traits: Traits = [0; 4]
+  for index, measured in Trait.all { traits[index] = @level(luck, measured) }
+
+  fashion = if @progress < drift_length / 2 { @from } else { @to }
   Arrival {
     id,
-    kind,
-    variety: if @progress < drift_length / 2 { from.name } else { to.name },
+    kind: luck.kind,
+    variety: fashion.variety(luck.kind, luck.variety_index).name,
     traits,
   }
+}
+
+fn luck_at(seed: Int, id: Int) -> Luck {
+  var rng = random.stream(seed, 2 * id)
+  kind = Kind.all[rng.below(2)]
+  variety_index = rng.below(2)
+  Luck.roll(kind, variety_index, edit rng)
 }
 
 // The first arrival's id is 0.
 pub fn arrival_at(seed: Int, id: Int) -> Arrival {
   require id >= 0
+  claim result.id == id
+  claim every measured: Trait {
+    result.traits[Int(measured)] == drift_at(seed, id).level(luck_at(seed, id), measured)
+  }
 
-  var rng = random.stream(seed, 2 * id)
-  kind = Kind.all[rng.below(2)]
-  variety_index = rng.below(2)
-  drift_at(seed, id).make(id, kind, variety_index, edit rng)
+  drift_at(seed, id).make(id, luck_at(seed, id))
+}
+
+// With the same luck, an arrival is within 4 levels of the one before, even as the season changes.
+pub proof fn drifts_slowly(seed: Int, id: Int, luck: Luck, measured: Trait) {
+  require 0 <= id < Int.max_value()
+  claim (
+    drift_at(seed, id + 1).level(luck, measured) - drift_at(seed, id).level(luck, measured)
+  ).abs() <= 4
 }
 
 // Two of each opening variety. They never rode the belt, so their ids are below 0.
@@ -81,9 +117,9 @@ pub fn opening_shelf(seed: Int) -> [Arrival; shelf_size] {
 
   var rng = random.new(seed)
   drift = drift_at(seed, 0)
-  var shelf = [drift.make(-1, :muffin, 0, edit rng); shelf_size]
+  var shelf = [drift.make(-1, Luck.roll(:muffin, 0, edit rng)); shelf_size]
   for slot in 1..shelf_size {
-    shelf[slot] = drift.make(-1 - slot, Kind.all[slot / 4], slot / 2 % 2, edit rng)
+    shelf[slot] = drift.make(-1 - slot, Luck.roll(Kind.all[slot / 4], slot / 2 % 2, edit rng))
   }
 
   shelf

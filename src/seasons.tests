@@ -18,7 +18,7 @@ test "no trait drifts by more than 3 from one arrival to the next" (seed: Int, l
       var previous: Arrival? = none
       for id in 0..two_years {
         var rng = random.new(luck)
-        next = drift_at(seed, id).make(id, kind, variety_index, edit rng)
+        next = drift_at(seed, id).make(id, Luck.roll(kind, variety_index, edit rng))
         if previous is some(last) {
           for index in 0..4 { expect (next.traits[index] - last.traits[index]).abs() <= 3 }
         }
@@ -60,4 +60,14 @@ test "lookalikes differ in the telling trait, which is never last season's" {
       }
     }
   }
+}
+
+// The farewell invites the player to pass a seed on, so its belt mustn't change by accident.
+test "a seed's arrivals are what they have always been" {
+  expect [0, 16, 75, 410]
+      .map(id => "{arrival_at(1, id).variety} {arrival_at(1, id).traits}")
+      .join(", ")
+    == "Chihuahua [44, 59, 59, 86], Pug [60, 56, 30, 45], Raspberry [42, 7, 72, 24], "
+      + "Whippet [41, 74, 21, 60]"
+  expect opening_shelf(1)[7].traits == [46, 56, 71, 76]
 }

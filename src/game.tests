@@ -27,31 +27,43 @@ fn Game.follow_headline(edit self) {
   }
 }
 
-// The share of arrivals that were sorted rightly, over the first year of twenty games.
-fn percent_right(tend: fn(edit Game)) -> Int {
+fn Game.right_count(self) -> Int {
+  @belt.tallies.muffins_in_basket + @belt.tallies.puppies_in_box
+}
+
+// The share of arrivals that were sorted rightly in one year of twenty games. The player tends the
+// gate until the end of year `last_tended`.
+fn percent_right(year: Int, last_tended: Int, tend: fn(edit Game)) -> Int {
   var right = 0
   for seed in 0..20 {
     var played = Game.new(seed)
-    for _ in 0..year_length {
+    for count in 0..year * year_length {
+      if count == (year - 1) * year_length { right -= played.right_count() }
       played.sort_arrivals(1)
-      tend(edit played)
+      if count < last_tended * year_length { tend(edit played) }
     }
 
-    right += played.belt.tallies.muffins_in_basket + played.belt.tallies.puppies_in_box
+    right += played.right_count()
   }
 
   100 * right / (20 * year_length)
 }
 
-test "a gate that's left alone goes wrong, and both swaps and dials help" {
-  idle = percent_right((edit _played) => {})
-  swapping = percent_right((edit played) => played.mend_last_mistake())
-  attentive = percent_right((edit played) => {
-    played.follow_headline()
-    played.mend_last_mistake()
-  })
+fn Game.tend_attentively(edit self) {
+  @follow_headline()
+  @mend_last_mistake()
+}
 
+test "a gate that's left alone goes wrong, and both swaps and dials help" {
+  year = each(1, 3)
+  idle = percent_right(year, 0, (edit _played) => {})
+  swapping = percent_right(year, year, (edit played) => played.mend_last_mistake())
+  attentive = percent_right(year, year, (edit played) => played.tend_attentively())
   expect idle <= 60 and swapping >= 75 and attentive >= swapping + 5
+}
+
+test "a gate that was well tended for a year goes wrong if it's then left alone" {
+  expect percent_right(2, 1, (edit played) => played.tend_attentively()) <= 70
 }
 
 test "the gate starts out honest" {

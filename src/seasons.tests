@@ -71,3 +71,23 @@ test "a seed's arrivals are what they have always been" {
       + "Whippet [41, 74, 21, 60]"
   expect opening_shelf(1)[7].traits == [46, 56, 71, 76]
 }
+
+test "in any year, a season's last arrivals have drifted all the way" (seed: Int, number: u16) {
+  fashion = fashion_of(seed, number)
+  for id in Int(number) * 50 + 32..Int(number) * 50 + 50 {
+    rider = arrival_at(seed, id)
+    choices = if rider.kind == :muffin { fashion.recipes } else { fashion.breeds }
+    variety =
+      choices.first_where(choice => choice.name == rider.variety) else panic("it's out of season")
+    for index, measured in Trait.all {
+      expect fashion.wild == measured or (rider.traits[index] - variety.typical[index]).abs() <= 10
+    }
+  }
+}
+
+test "a season takes either of its own two fashions, by the seed and by the year" {
+  season = each(0..4)
+  both = Set.of(fashions.choices(Season.all[season]).map(fashion => fashion.headline))
+  expect Set.of(List.filled_by(20, seed => fashion_of(seed, season).headline)) == both
+  expect Set.of(List.filled_by(20, year => fashion_of(1, 4 * year + season).headline)) == both
+}

@@ -43,3 +43,12 @@ test "a seed has to be a number" {
   Env.arguments = ["--seed", "bagel"]
   expect main() == 2 and Terminal.mode is :normal
 }
+
+test "the farewell counts both kinds of mistake against the gate" {
+  var played = Game.new(1)
+  for _ in 0..150 * game.spacing { _ = played.step() }
+  counts = played.belt.tallies
+  expect counts.muffins_in_box > 0 and counts.puppies_in_basket > 0
+  right = 150 - counts.muffins_in_box - counts.puppies_in_basket
+  expect farewell(played).starts_with("The gate got {right} of 150 right.")
+}

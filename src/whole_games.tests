@@ -5,6 +5,7 @@ import ./arrival { Arrival, Kind, Trait }
 import ./plain_game { Move, Passing, PlainGame, letter }
 import ./plain_map
 import ./playing { Player, columns_of, left, right }
+import ./report
 import ./seasons
 
 type Moves = List<Move> where it.size <= 20
@@ -61,17 +62,20 @@ fn play(seed: Int, size: (Int, Int), moves: [Move]) {
   expect_screen(player.screen(), plain)
   for move in moves {
     make(edit player, move)
+    years_before = plain.history.size / 200
     plain.make(move)
+    if plain.history.size / 200 > years_before {
+      expect_report(player.screen(), plain)
+      player.press("\r")
+    }
+
     expect_screen(player.screen(), plain)
   }
 }
 
 fn make(edit player: Player, move: Move) {
   match move {
-    :run(steps) => {
-      for _ in 0..steps { player.state.step() }
-      if player.screen().contains("inspector's report") { player.press("\r") }
-    }
+    :run(steps) => for _ in 0..steps { player.state.step() }
     :pick_older => player.press(left)
     :pick_newer => player.press(right)
     :pick_mistake => player.press("m")
@@ -177,7 +181,7 @@ fn expect_title(title: Str, headline: Str, plain: PlainGame) {
   if recent.is_empty() {
     expect honesty is none
   } else {
-    expect honesty == "{100 * recent.count(past => not past.is_mistake()) / recent.size}%"
+    expect honesty == "{percent_right(recent)}%"
   }
 }
 
@@ -239,4 +243,30 @@ fn expect_map(rows: [Text], width: Int, plain: PlainGame) {
   right_now = recent.count(past => not plain.try_out(past.arrival).is_mistake())
   expect rehearsal
     == if recent.is_empty() { "" } else { "As set now: {right_now} of {recent.size} right" }
+}
+
+fn percent_right(passings: [Passing]) -> Int {
+  100 * passings.count(past => not past.is_mistake()) / passings.size
+}
+
+fn expect_report(screen: Str, plain: PlainGame) {
+  year = plain.history.size / 200
+  passings = plain.history[200 * (year - 1)..200 * year]
+  expect screen.contains("The inspector's report for year {year}")
+  for index, name in ["spring", "summer", "autumn", "winter"] {
+    expect_score(screen, name, percent_right(passings[50 * index..50 * (index + 1)]))
+  }
+
+  expect_score(screen, "the year", percent_right(passings))
+  expect screen.contains(report.remark(percent_right(passings)))
+
+  untouched = PlainGame.new(plain.seed)
+  left_alone = percent_right(passings.map(past => untouched.try_out(past.arrival)))
+  expect screen.contains("Left alone, the gate would have got {left_alone}% right.")
+}
+
+fn expect_score(screen: Str, title: Str, percent: Int) {
+  filled = 40 * percent / 100
+  bar = "█".repeat(filled) + "░".repeat(40 - filled)
+  expect screen.contains("{title}  {bar} {"{percent}".pad_start(3)}%  {report.stars(percent)}")
 }

@@ -11,7 +11,7 @@ import ./seasons
 type Moves = List<Move> where it.size <= 20
 
 test "the screen agrees with the plain game, whatever is played" (seed: Int, moves: Moves) {
-  play(seed, (80, 24), moves)
+  _ = play(seed, (80, 24), moves)
 }
 
 // Generated games are short. These go on into their third year, with a well-used shelf.
@@ -21,7 +21,7 @@ test "the screen agrees with the plain game through a long game" {
   var rng = random.new(seed)
   moves = List.filled_by(200, _ => random_move(edit rng))
   expect moves.sum(move => if move is :run(steps) { Int(steps) } else { 0 }) > 2 * 200 * 8
-  play(seed, size, moves)
+  _ = play(seed, size, moves)
 }
 
 test "the screen agrees with the plain game on a shelf of one kind, and with every dial at 0" {
@@ -38,7 +38,15 @@ test "the screen agrees with the plain game on a shelf of one kind, and with eve
   }
 
   for dial in Trait.all { moves.extend([:turn_down(dial), :turn_down(dial), :run(40)]) }
-  play(1, (80, 24), moves)
+  _ = play(1, (80, 24), moves)
+}
+
+test "a voter that has moved to another slot still has a dash" {
+  // Arrival 0 goes in the top slot, and with every dial at 0, it votes on arrival 1.
+  var moves: List<Move> = [:run(8), :shelve(0)]
+  for dial in Trait.all { moves.extend([:turn_down(dial), :turn_down(dial)]) }
+  moves.extend([:run(8), :shelve(0), :pick_older, :shelve(5)])
+  expect play(1, (80, 24), moves).lines()[20].starts_with(" - p Chihuahua")
 }
 
 fn random_move(edit rng: random.Rng) -> Move {
@@ -57,7 +65,8 @@ fn random_move(edit rng: random.Rng) -> Move {
   }
 }
 
-fn play(seed: Int, size: (Int, Int), moves: [Move]) {
+// Returns the last screen.
+fn play(seed: Int, size: (Int, Int), moves: [Move]) -> Text {
   var player = Player.new(size, seed), plain = PlainGame.new(seed)
   expect_screen(player.screen(), plain)
   for move in moves {
@@ -71,6 +80,8 @@ fn play(seed: Int, size: (Int, Int), moves: [Move]) {
 
     expect_screen(player.screen(), plain)
   }
+
+  player.screen()
 }
 
 fn make(edit player: Player, move: Move) {
@@ -96,6 +107,11 @@ fn expect_screen(screen: Str, plain: PlainGame) {
   gate_column = lines[3].char_list().find('╔') else panic("there's no gate:\n{screen}")
   expect_lane(lines[2], plain)
   expect_riders(lines[4], gate_column, plain)
+  expect_bins(
+    words_in(lines[3], gate_column + 8, gate_column + 16),
+    words_in(lines[5], gate_column + 8, gate_column + 16),
+    plain,
+  )
   expect_gate_and_tallies(
     lines[4..7].map(line => words_in(line, gate_column, gate_column + 37)),
     plain,
@@ -203,10 +219,19 @@ fn expect_gate_and_tallies(rows: [Text], plain: PlainGame) {
   expect rows[0] == "{basket_sign} \\basket/ {in_basket}"
   expect rows[1].starts_with(box_sign)
   expect rows[2] == "╩═════╩ |_box__| {in_box}"
+}
 
-  // A puppy's face is in the box just after it has gone there.
-  is_puppy_in_box = all.last() is some(last) and count_of([last], :puppy, :puppy) == 1
-  expect rows[1].contains("U^.^U") == is_puppy_in_box
+// The last arrival peeks out of its bin, but a puppy doesn't stay in the basket.
+fn expect_bins(above_basket: Str, above_box: Str, plain: PlainGame) {
+  last = plain.history.last_items(1)
+  expect peeking(above_basket)
+    == if count_of(last, :muffin, :muffin) == 1 { Kind.muffin } else { none }
+  expect peeking(above_box) == last.first_where(past => past.taken_for() == :puppy)?.arrival.kind
+}
+
+fn peeking(head: Str) -> Kind? {
+  if head.is_empty() { return none }
+  if head == "U^.^U" { Kind.puppy } else { Kind.muffin }
 }
 
 // The puppies among the next few riders are the ones that will reach the gate.

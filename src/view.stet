@@ -34,7 +34,7 @@ pub fn show(edit state: App) {
     }
   }
 
-  // The view can't start the game afresh, or touch the tallies except by running the belt.
+  // Unless it runs the belt, it leaves the riders, the tallies and the strays alone.
   claim state.game.belt == old state.game.belt or App.step called
 
   ui.with_size((columns, rows) => {

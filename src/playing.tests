@@ -1,5 +1,6 @@
 // Plays the game through its view, with no terminal.
 import extra/term_ui as ui
+import extra/tui
 import ./app { App }
 import ./game
 import ./view
@@ -17,11 +18,11 @@ pub fn Player.new(size: (Int, Int) = (80, 24), seed: Int = 1) -> Player {
   player
 }
 
-pub fn Player.screen(edit self) -> Text {
-  frame =
-    @session.render((edit provider) => with ui.View = edit provider { view.show(edit @state) })
-  frame.text()
+pub fn Player.frame(edit self) -> tui.Frame {
+  @session.render((edit provider) => with ui.View = edit provider { view.show(edit @state) })
 }
+
+pub fn Player.screen(edit self) -> Text { @frame().text() }
 
 pub fn Player.press(edit self, keys: Str) {
   @session.send_keys(keys)
@@ -53,4 +54,10 @@ pub fn columns_of(line: Str, from: Int, to: Int) -> Text {
   var part = ""
   for char in line.pad_end(to).char_list()[from..to] { part.push_char(char) }
   part.trim()
+}
+
+// Whether each trait's level is dimmed, in a row that shows an arrival or an example.
+pub fn dimmed_traits(row: [tui.Run]) -> List<Bool> {
+  is_dim = row.flat_map(run => List.filled(run.text.char_count(), run.style.dim))
+  [19, 25, 31, 37].map(column => is_dim[column])
 }

@@ -1,6 +1,6 @@
 import ./fashions
 import ./game
-import ./playing { Player, columns_of, left, right }
+import ./playing { Player, columns_of, dimmed_traits, left, right }
 
 test "the belt runs by itself, and Space stops and starts it" {
   var player = Player.new()
@@ -114,6 +114,18 @@ test "a verdict is shown as it was, beside what the gate would do now" {
   expect not player.screen().contains("(now:")
   player.press("RRWWSSGG")
   expect player.shown_voters() == voters and player.screen().contains("(now: basket)")
+}
+
+test "a verdict dims the traits that didn't count then, however the dials are turned later" {
+  var player = Player.new()
+  player.press("WW")
+  player.skip_arrivals(1)
+  player.press("wGG")
+  rows = player.frame().runs()
+  expect dimmed_traits(rows[9]) == [false, false, false, true]  // The shelf is as it's set now.
+  for row in [18, 20, 21, 22] {
+    expect dimmed_traits(rows[row]) == [false, true, false, false]
+  }
 }
 
 test "a digit shelves the arrival, and the notice gives way to the keys again" {

@@ -21,8 +21,8 @@ pub type Move =
 
 pub data Vote { gap: Int, slot: Int, example: Arrival }
 
-// An arrival, and the three votes that it got.
-pub data Passing { arrival: Arrival, votes: List<Vote> }
+// An arrival, the dials as it passed, and the three votes that it got.
+pub data Passing { arrival: Arrival, dials: List<Int>, votes: List<Vote> }
 
 pub fn Passing.taken_for(self) -> Kind {
   if @votes.count(vote => vote.example.kind == :muffin) >= 2 { :muffin } else { :puppy }
@@ -72,7 +72,7 @@ pub fn PlainGame.ranking(self, traits: Traits) -> List<Vote> {
 pub fn PlainGame.try_out(self, rider: Arrival) -> Passing {
   var votes = @ranking(rider.traits)
   votes.truncate(3)
-  Passing { arrival: rider, votes }
+  Passing { arrival: rider, dials: @dials, votes }
 }
 
 pub fn PlainGame.recent(self) -> [Passing] { @history.last_items(20) }

@@ -1,10 +1,11 @@
 // Makes the same moves in the real game and in the plain one, and after each, compares the screen
 // with what the plain game says that it should show.
 import random
+import extra/tui
 import ./arrival { Arrival, Kind, Trait }
 import ./plain_game { Move, Passing, PlainGame, letter }
 import ./plain_map
-import ./playing { Player, columns_of, left, right }
+import ./playing { Player, columns_of, dimmed_traits, left, right }
 import ./report
 import ./seasons
 
@@ -68,7 +69,7 @@ fn random_move(edit rng: random.Rng) -> Move {
 // Returns the last screen.
 fn play(seed: Int, size: (Int, Int), moves: [Move]) -> Text {
   var player = Player.new(size, seed), plain = PlainGame.new(seed)
-  expect_screen(player.screen(), plain)
+  expect_screen(player.frame(), plain)
   for move in moves {
     make(edit player, move)
     years_before = plain.history.size / 200
@@ -78,7 +79,7 @@ fn play(seed: Int, size: (Int, Int), moves: [Move]) -> Text {
       player.press("\r")
     }
 
-    expect_screen(player.screen(), plain)
+    expect_screen(player.frame(), plain)
   }
 
   player.screen()
@@ -100,7 +101,8 @@ fn make(edit player: Player, move: Move) {
   }
 }
 
-fn expect_screen(screen: Str, plain: PlainGame) {
+fn expect_screen(frame: tui.Frame, plain: PlainGame) {
+  screen = frame.text()
   lines = screen.lines()
   expect_title(lines[0], lines[1], plain)
 
@@ -122,9 +124,20 @@ fn expect_screen(screen: Str, plain: PlainGame) {
   top = if lines[17].starts_with(" Recent") { 17 } else { 18 }
   expect_reasons(lines[top..top + 6].map(line => words_in(line, 0, 49)), plain)
 
+  // The shelf is dimmed by the dials as they are, and a verdict by the dials as they were.
+  styled = frame.runs()
+  for row in styled[9..17] { expect_dimmed(row, plain.dials) }
+  if plain.chosen() is some(shown) {
+    for row in [1, 3, 4, 5] { expect_dimmed(styled[top + row], shown.dials) }
+  }
+
   // The map fills the rest, as far as the belt goes.
   width = gate_column + 37 - 50
   expect_map(lines[7..lines.size - 1].map(line => columns_of(line, 50, 50 + width)), width, plain)
+}
+
+fn expect_dimmed(row: [tui.Run], dials: [Int]) {
+  expect dimmed_traits(row) == dials.map(dial => dial == 0)
 }
 
 // What's in these columns, with one space between its words.

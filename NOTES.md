@@ -22,8 +22,8 @@
 - Only an arrival that has passed the gate can be shelved, as what it really is, and not in two slots
   at once. The shelf may be all of one kind.
 - A picked arrival stays picked while the belt runs on. Shelving it goes back to the newest.
-- A verdict is shown as it was given, with the gaps that it had then. A voter that has left its slot
-  has a dash for a number.
+- A trait whose dial is at 0 is dimmed. A verdict is shown as it was given, with the gaps and the
+  dimmed traits that it had then. A voter that has left its slot has a dash for a number.
 - A season is 50 arrivals. It drifts over the first 32 to one of its two fashions, which the seed picks.
   Nothing that the player does changes what arrives.
 - The map plots two traits, and each cell stands for the levels at its middle. It borrows the other two

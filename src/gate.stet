@@ -24,8 +24,8 @@ pub data Gate { shelf: [Arrival; shelf_size], weights: Weights }
 // It holds a copy of the example, so that it can still be shown after a swap.
 pub data Voter { slot: Slot, example: Arrival, distance: Distance }
 
-// The voters are in order, nearest first.
-pub data Verdict { bin: Bin, voters: [Voter; 3] }
+// The voters are in order, nearest first, and the weights are the ones that they were measured by.
+pub data Verdict { bin: Bin, voters: [Voter; 3], weights: Weights }
 
 // How unlike two sets of traits are: the gap in each trait, times its weight.
 pub fn distance(weights: Weights, a: Traits, b: Traits) -> Distance {
@@ -70,6 +70,7 @@ fn next_voter(distances: [Distance; shelf_size], edit has_voted: [Bool; shelf_si
 
 pub fn Gate.judge(self, traits: Traits) -> Verdict {
   // The examples that are shown are on the shelf, and as far off as they're said to be.
+  claim result.weights == @weights
   claim every voter in result.voters {
     voter.example == @shelf[voter.slot]
       and voter.distance == distance(@weights, voter.example.traits, traits)
@@ -100,7 +101,7 @@ pub fn Gate.judge(self, traits: Traits) -> Verdict {
 
   // If the nearest two disagree, the third has the casting vote.
   decider = if @shelf[first].kind == @shelf[second].kind { first } else { third }
-  Verdict { bin: bin_for(@shelf[decider].kind), voters }
+  Verdict { bin: bin_for(@shelf[decider].kind), voters, weights: @weights }
 }
 
 // Two arrivals that differ only in traits whose dials are at 0 get the same verdict.

@@ -2,7 +2,7 @@
 import extra/tui { Frame, Run }
 import ../belt { Sorting }
 import ../game { Game }
-import ../gate { Voter, bin_for }
+import ../gate { Voter, Weights, bin_for }
 import ./look
 import ./shelf
 
@@ -23,10 +23,10 @@ fn draw_strip(edit frame: Frame, played: Game, shown: Sorting) {
 }
 
 // A voter has its slot's number while it's still there, and a dash once it has been swapped out.
-fn draw_voter(edit frame: Frame, row: Int, played: Game, voter: Voter) {
+fn draw_voter(edit frame: Frame, row: Int, played: Game, voter: Voter, weights: Weights) {
   is_in_place = played.gate.shelf[voter.slot].id == voter.example.id
   frame.put(1, row, if is_in_place { "{voter.slot + 1}" } else { "-" }, look.strong)
-  shelf.draw_example(edit frame, row, voter.example, played.gate.weights)
+  shelf.draw_example(edit frame, row, voter.example, weights)
   frame.put(shelf.note_column - 1, row, look.right_aligned(voter.distance, 4), look.muted)
 }
 
@@ -35,7 +35,7 @@ fn draw_voter(edit frame: Frame, row: Int, played: Game, voter: Voter) {
 fn draw_verdict(edit frame: Frame, played: Game, shown: Sorting) {
   verdict = shown.verdict
   frame.put(1, 1, "▸", look.strong)
-  shelf.draw_example(edit frame, 1, shown.arrival, played.gate.weights)
+  shelf.draw_example(edit frame, 1, shown.arrival, verdict.weights)
   frame.put_row(shelf.note_column, 1, [
     look.outcome(shown.is_right()),
     Run { text: " {verdict.bin}" },
@@ -44,7 +44,9 @@ fn draw_verdict(edit frame: Frame, played: Game, shown: Sorting) {
   votes = verdict.voters.count(voter => bin_for(voter.example.kind) == verdict.bin)
   frame.put(3, 2, "swayed {votes} to {verdict.voters.size - votes} by", look.muted)
   frame.put(shelf.note_column, 2, "gap", look.muted)
-  for index, voter in verdict.voters { draw_voter(edit frame, index + 3, played, voter) }
+  for index, voter in verdict.voters {
+    draw_voter(edit frame, index + 3, played, voter, verdict.weights)
+  }
 
   bin_now = played.gate.judge(shown.arrival.traits).bin
   if bin_now != verdict.bin {

@@ -1,3 +1,4 @@
+import colors
 import ./fashions
 import ./game
 import ./playing { Player, columns_of, dimmed_traits, left, right }
@@ -233,4 +234,19 @@ test "no piece of a heading's rule shows between its words" {
   player.press(left)
   expect player.words_from("round ").starts_with("warm spots wiggle age")
   expect not player.words_from("Recent").contains("─")
+}
+
+// The runs that a terminal with these colors would really draw.
+fn as_drawn(row: [tui.Run], palette: colors.ColorSupport) -> List<tui.Run> {
+  var terminal = tui.Pane.new(max_columns, 1, 0)
+  _ = terminal.push(tui.format_runs(row, palette))
+  terminal.row(0)
+}
+
+test "the map's legend can be read on a terminal with 16 colors" {
+  (row, sample) = each((20, "··"), (20, "??"), (21, "~~"), (21, "××"))
+  var player = Player.new()
+  drawn = as_drawn(player.frame().runs()[row], :ansi16)
+  style = drawn.first_where(run => run.text == sample)?.style else panic("there's no {sample}")
+  expect style.color != style.background
 }

@@ -250,3 +250,18 @@ test "the map's legend can be read on a terminal with 16 colors" {
   style = drawn.first_where(run => run.text == sample)?.style else panic("there's no {sample}")
   expect style.color != style.background
 }
+
+test "nothing is written in its background's color, whatever the terminal" (seed: Int, age: u8) {
+  var player = Player.new(seed: seed)
+  player.skip_arrivals(each(age, 200))  // The report comes at 200.
+  player.press(each("", "m1", "?"))
+  for row in player.frame().runs() {
+    for palette in colors.ColorSupport.all {
+      for run in as_drawn(row, palette) {
+        expect run.text.is_blank()
+          or run.style.color == :usual
+          or run.style.color != run.style.background
+      }
+    }
+  }
+}

@@ -17,9 +17,10 @@ fn ground(text: Str, color: u8, background: u8) -> Run {
   Run { text, style: Style { color: :numbered(color), background: :numbered(background) } }
 }
 
-const basket_ground = ground("·", 136, 58)
-const box_ground = ground("~", 31, 23)
-const torn_ground = ground("?", 245, 238)
+// Each pair has to stay apart when a terminal rounds them to its 16 colors.
+const basket_ground = ground("·", 178, 58)
+const box_ground = ground("~", 38, 23)
+const torn_ground = ground("?", 248, 238)
 const wrong_ground = ground("×", 167, 88)
 
 fn ground_for(reading: Reading) -> Run {

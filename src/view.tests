@@ -222,6 +222,15 @@ test "the game opens on its help, all of which fits, and ? brings it back" {
   expect player.session.has_quit()
 }
 
+test "the help doesn't offer to run a belt that will stay paused" {
+  var player = Player.new()
+  player.press(" ?")
+  expect player.screen().contains("A bakery") and not player.screen().contains("run the belt")
+  player.press("\r")
+  player.wait(2s)
+  expect player.screen().contains("PAUSED") and player.sorted_count() == 0
+}
+
 test "every headline fits the smallest screen" {
   for fashion in fashions.choices(each(fashions.Season.all)) {
     expect fashion.headline.size < min_columns

@@ -231,6 +231,38 @@ test "the help doesn't offer to run a belt that will stay paused" {
   expect player.screen().contains("PAUSED") and player.sorted_count() == 0
 }
 
+type Interruption = space | help | enter | end_of_year
+
+test "the belt runs just when the screen says that it will" (interruptions: List<Interruption>) {
+  var player = Player.new()
+  for interruption in interruptions.first_items(12) {
+    match interruption {
+      :space => player.press(" ")
+      :help => player.press("?")
+      :enter => player.press("\r")
+      :end_of_year => while player.state.card is none and not player.state.is_paused {
+        player.state.step()
+      }
+    }
+
+    screen = player.screen()
+    if screen.contains("│ enter ") {
+      expect not player.runs_after("")
+      expect player.runs_after("\r") == screen.contains("enter run the belt")
+    } else {
+      expect player.runs_after("") != screen.contains("PAUSED")
+    }
+  }
+}
+
+// Whether the belt would move if the player pressed these keys and waited.
+fn Player.runs_after(self, keys: Str) -> Bool {
+  var later = copy self
+  later.press(keys)
+  later.wait(300ms)
+  later.state.game.phase != @state.game.phase
+}
+
 test "every headline fits the smallest screen" {
   for fashion in fashions.choices(each(fashions.Season.all)) {
     expect fashion.headline.size < min_columns

@@ -33,4 +33,5 @@
 - A recent arrival's mark on the map is a capital if the gate would get it wrong now. Where marks share
   a cell, the picked arrival shows first, then a mistake, then a slot's digit.
 - The report gives one star from 70%, two from 80% and three from 90%.
-- The belt waits behind the help and the report, and while the window is too small.
+- The belt waits behind the help and the report, and while the window is too small. If it was
+  paused, it stays paused when the help is put away.

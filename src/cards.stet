@@ -9,12 +9,13 @@ const bar_width = 40
 
 // Returns true when the player puts the card away. Enter has no other use, so a key that was meant
 // for the game can't dismiss a card that has just appeared.
-fn card(title: Str, contents: fn()) -> Bool {
+fn card(title: Str, is_paused: Bool, contents: fn()) -> Bool {
+  enter_help = if is_paused { "back to the paused belt" } else { "run the belt" }
   var is_dismissed = false
   ui.dialog("card", title, width: :fixed(width), () => {
     contents()
     ui.label("")
-    if ui.is_pressed(:enter, help: "run the belt") { is_dismissed = true }
+    if ui.is_pressed(:enter, help: enter_help) { is_dismissed = true }
     if ui.is_pressed(:char('q'), help: "quit") { ui.quit() }
     ui.key_help()
   })
@@ -22,8 +23,8 @@ fn card(title: Str, contents: fn()) -> Bool {
   is_dismissed
 }
 
-pub fn show_report(year: Report, seed: Int) -> Bool {
-  card("The inspector's report for year {year.year}", () => {
+pub fn show_report(year: Report, seed: Int, is_paused: Bool) -> Bool {
+  card("The inspector's report for year {year.year}", is_paused, () => {
     ui.label("")
     for index, season in Season.all { score_line(season.name, year.season_percent(index)) }
     ui.label("")
@@ -56,8 +57,8 @@ const keys = [
   ("Space + -", "pause the belt, speed it up or slow it down"),
 ]
 
-pub fn show_help() -> Bool {
-  card("Muffin or Puppy", () => {
+pub fn show_help(is_paused: Bool) -> Bool {
+  card("Muffin or Puppy", is_paused, () => {
     ui.text(introduction)
     ui.label("")
     for (key, meaning) in keys {

@@ -48,7 +48,7 @@ pub fn show(edit state: App) {
     })
 
     if state.card is some(card) {
-      if show_card(card, state.game.seed) { state.card = none }
+      if show_card(card, state) { state.card = none }
       return
     }
 
@@ -63,10 +63,10 @@ pub fn show(edit state: App) {
 }
 
 // Returns true when the player puts the card away.
-fn show_card(card: app.Card, seed: Int) -> Bool {
+fn show_card(card: app.Card, state: App) -> Bool {
   match card {
-    :help => cards.show_help()
-    :report(year) => cards.show_report(year, seed)
+    :help => cards.show_help(state.is_paused)
+    :report(year) => cards.show_report(year, state.game.seed, state.is_paused)
   }
 }
 

@@ -140,6 +140,15 @@ test "a digit shelves the arrival, and the notice gives way to the keys again" {
   expect player.state.game.gate.shelf[7].id == -8
 }
 
+test "a notice that's given again gets its full time again" {
+  var player = Player.new()
+  player.press(" m")
+  player.wait(2900ms)
+  player.press("m")
+  player.wait(200ms)
+  expect player.screen().contains("There's no recent mistake to shelve.")
+}
+
 test "an example that swayed the gate is still shown after it's swapped out" {
   var player = Player.new()
   player.skip_arrivals(3)

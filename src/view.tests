@@ -149,6 +149,24 @@ test "a notice that's given again gets its full time again" {
   expect player.screen().contains("There's no recent mistake to shelve.")
 }
 
+type NoticeKey = Int where 0 <= it < 3
+type Tenths = Int where 0 <= it <= 40
+
+test "a notice shows for 3 seconds after the key that gave it" (
+  presses: List<(NoticeKey, Tenths)>,
+) {
+  var player = Player.new()
+  player.skip_arrivals(each(0, 1))
+  player.press(" ")
+  for (key, tenths) in presses.first_items(6) {
+    player.press(["1", "u", "m"][key])  // Each gives a notice, as the gate hasn't yet been wrong.
+    for waited in 0..tenths {
+      expect player.screen().contains(key_reminder) == (waited >= 30)
+      player.session.advance(100ms)
+    }
+  }
+}
+
 test "an example that swayed the gate is still shown after it's swapped out" {
   var player = Player.new()
   player.skip_arrivals(3)

@@ -30,6 +30,7 @@ pub type App {
   last_swap: Swap? = none,
   pub axes: Axes = Axes.new(),
   pub notice: Text = "",
+  pub readonly notice_id: u32 = 0,  // It only has to differ from the last, so it can wrap.
 }
   // The last swap can always be undone, since what it removed hasn't come back some other way.
   claim if @last_swap is some(last) { not @game.is_shelved(last.removed) }
@@ -143,4 +144,7 @@ pub fn App.undo_swap(edit self) {
   @tell("Slot {last.slot + 1}: {last.removed.variety} is back.")
 }
 
-fn App.tell(edit self, message: Str) { @notice = message }
+fn App.tell(edit self, message: Str) {
+  @notice = message
+  @notice_id = @notice_id +% 1
+}

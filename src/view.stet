@@ -55,8 +55,10 @@ pub fn show(edit state: App) {
     handle_keys(edit state)
     if not state.is_paused and ui.every("step", state.pace.step_time) { state.step() }
 
-    // The timer is named after the notice, so a new notice gets its full time.
-    if not state.notice.is_empty() and ui.after(state.notice, notice_time) { state.notice.clear() }
+    // Each notice has a timer of its own, so it gets its full time even if it repeats the last.
+    if not state.notice.is_empty() and ui.after("notice {state.notice_id}", notice_time) {
+      state.notice.clear()
+    }
   })
 
   if ui.is_pressed(:char('q')) { ui.quit() }

@@ -286,7 +286,8 @@ test "the belt runs just when the screen says that it will" (interruptions: List
 fn Player.runs_after(self, keys: Str) -> Bool {
   var later = copy self
   later.press(keys)
-  later.wait(300ms)
+  later.session.advance(300ms)
+  _ = later.screen()
   later.state.game.phase != @state.game.phase
 }
 

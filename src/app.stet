@@ -26,7 +26,7 @@ pub type App {
   pub readonly last_home: Arrival? = none,
   // The arrival that the player has picked. It's a copy, so it stays picked however far the belt
   // runs on. While it's none, the screen follows the newest.
-  pub picked: Sorting? = none,
+  pub readonly picked: Sorting? = none,
   last_swap: Swap? = none,
   pub axes: Axes = Axes.new(),
   pub notice: Text = "",
@@ -42,6 +42,11 @@ pub type App {
   // Nothing that the player does changes the belt, the tallies or a verdict that has been given.
   claim every method except [step] {
     @game.belt == old @game.belt and @game.recent == old @game.recent
+  }
+
+  // The pick is a copy, so it needs a rule of its own: it's never altered, and never made up.
+  claim every method {
+    if @picked is some(past) { @picked == old @picked or @game.recent.has(past) }
   }
 
 pub fn App.new(seed: Int) -> App { App { game: Game.new(seed) } }
@@ -83,6 +88,8 @@ pub fn App.change_pace(edit self, notches: Int) {
 
 // The arrival that the screen explains.
 pub fn App.chosen(self) -> Sorting? { @picked else @game.recent.last() }
+
+pub fn App.follow_newest(edit self) { @picked = none }
 
 pub fn App.pick_older(edit self) {
   current = @chosen() else return

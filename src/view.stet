@@ -84,7 +84,7 @@ fn handle_keys(edit state: App) {
   if ui.is_pressed(:left) { state.pick_older() }
   if ui.is_pressed(:right) { state.pick_newer() }
   if ui.is_pressed(:char('m')) { state.pick_mistake() }
-  if ui.is_pressed(:escape) { state.picked = none }
+  if ui.is_pressed(:escape) { state.follow_newest() }
   if ui.is_pressed(:char('u')) { state.undo_swap() }
   for slot in 0..gate.shelf_size {
     if ui.is_pressed(:char(Char(u8('1') + u8(slot)))) { state.swap_into(slot) }

@@ -52,3 +52,11 @@ test "the farewell counts both kinds of mistake against the gate" {
   right = 150 - counts.muffins_in_box - counts.puppies_in_basket
   expect farewell(played).starts_with("The gate got {right} of 150 right.")
 }
+
+test "a key that comes hard after Esc isn't lost" {
+  run_as_written()
+  Stdin.after(1s, "\r")
+  Stdin.after(4s, "\x1b3")
+  Stdin.after(5s, "q")
+  expect main() == 0 and Stdout.out.contains("Slot 3:")
+}

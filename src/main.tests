@@ -2,6 +2,8 @@
 import sockets { FakeSignals }
 import system { FakeEnv, FakeLog, FakeStdin, FakeStdout }
 import unix { FakeTerminal }
+import extra/tui
+import ./playing
 
 with Env = FakeEnv.new(),
   Log = FakeLog.new(),
@@ -59,4 +61,45 @@ test "a key that comes hard after Esc isn't lost" {
   Stdin.after(4s, "\x1b3")
   Stdin.after(5s, "q")
   expect main() == 0 and Stdout.out.contains("Slot 3:")
+}
+
+// These are the keys that leave a paused belt standing.
+const still_keys = [
+  "\x1b",
+  playing.left,
+  playing.right,
+  "m",
+  "1",
+  "8",
+  "u",
+  "r",
+  "G",
+  "x",
+  "y",
+  "+",
+  "?",
+  "\r",
+]
+
+// Pauses a game after a few arrivals, types these keys, and returns the last screen.
+fn screen_after(keys: [Str], gap: Duration) -> Text {
+  Env.arguments = ["--seed", "1"]
+  Stdout.out.clear()
+  Stdin.after(1s, "\r")
+  Stdin.after(7s, " ")
+  for index, key in keys { Stdin.after(8s + gap * index, key) }
+  Stdin.after(10s, "q")
+  expect main() == 0
+
+  var terminal = tui.Pane.new(80, 24, 0)
+  _ = terminal.push(Stdout.out.cut_bytes("\x1b[?1049l").0)  // That leaves the full screen.
+  screen = terminal.frame(0).text()
+  expect screen.contains("PAUSED")
+  screen
+}
+
+test "keys do the same however quickly they're typed" (choices: List<u8>) {
+  run_as_written()
+  keys = choices.first_items(8).map(choice => still_keys[choice % still_keys.size])
+  expect screen_after(keys, each(0ms, 20ms)) == screen_after(keys, 200ms)
 }

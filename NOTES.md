@@ -35,3 +35,4 @@
 - The report gives one star from 70%, two from 80% and three from 90%.
 - The belt waits behind the help and the report, and while the window is too small. If it was
   paused, it stays paused when the help is put away.
+- Alt and a key does what Esc and then that key would, since a terminal sends the two alike.

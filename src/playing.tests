@@ -25,7 +25,7 @@ pub fn Player.frame(edit self) -> tui.Frame {
 pub fn Player.screen(edit self) -> Text { @frame().text() }
 
 pub fn Player.press(edit self, keys: Str) {
-  @session.send_keys(keys)
+  @session.send_keys(keys, uses_alt: false)
   _ = @screen()
 }
 

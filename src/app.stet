@@ -35,6 +35,9 @@ pub type App {
   // The last swap can always be undone, since what it removed hasn't come back some other way.
   claim if @last_swap is some(last) { not @game.is_shelved(last.removed) }
 
+  // It stays ready to be undone, whatever else happens, until there's another.
+  claim every method except [swap_into, undo_swap] { @last_swap == old @last_swap }
+
   // Only the player changes the shelf and the dials. This binds methods that are added later, too.
   claim every method except [swap_into, undo_swap] { @game.gate.shelf == old @game.gate.shelf }
   claim every method except [turn_dial] { @game.gate.weights == old @game.gate.weights }

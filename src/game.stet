@@ -25,6 +25,12 @@ pub type Game {
   // No example is on the shelf twice, where it would get two votes.
   claim every a in 0..shelf_size, b in 0..a { @gate.shelf[a].id != @gate.shelf[b].id }
 
+  // The seed's arrivals reach the gate in order, so none is skipped and none is counted twice.
+  claim @belt.riders.size == rider_count
+  claim every place in 0..@belt.riders.size {
+    @belt.riders[place] == seasons.arrival_at(@seed, @belt.tallies.total() + place)
+  }
+
 pub fn Game.new(seed: Int) -> Game {
   Game {
     seed,
@@ -51,10 +57,10 @@ pub spec fn has_run_one_step(before: Game, after: Game) -> Bool {
     and is_sent_home(after, sorted)
 }
 
-// The first rider gets the gate's verdict, which is kept along with the earlier ones.
+// The next arrival gets the gate's verdict, which is kept along with the earlier ones.
 spec fn is_judged(before: Game, after: Game, sorted: Sorting) -> Bool {
   forgotten = Int(before.recent.size >= recent_count)
-  (before.belt.riders.is_empty() or sorted.arrival == before.belt.riders[0])
+  sorted.arrival == seasons.arrival_at(before.seed, before.belt.tallies.total())
     and sorted.verdict == before.gate.judge(sorted.arrival.traits)
     and after.recent == before.recent[forgotten..] + [sorted]
 }

@@ -57,9 +57,9 @@ pub spec fn has_run_one_step(before: Game, after: Game) -> Bool {
     and is_sent_home(after, sorted)
 }
 
-// The next arrival gets the gate's verdict, which is kept along with the earlier ones.
+// The next arrival gets the gate's verdict, which is kept until 20 newer ones push it out.
 spec fn is_judged(before: Game, after: Game, sorted: Sorting) -> Bool {
-  forgotten = Int(before.recent.size >= recent_count)
+  forgotten = Int(before.recent.size >= 20)
   sorted.arrival == seasons.arrival_at(before.seed, before.belt.tallies.total())
     and sorted.verdict == before.gate.judge(sorted.arrival.traits)
     and after.recent == before.recent[forgotten..] + [sorted]

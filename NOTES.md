@@ -26,6 +26,8 @@
   dimmed traits that it had then. A voter that has left its slot has a dash for a number.
 - A season is 50 arrivals. It drifts over the first 32 to one of its two fashions, which the seed picks.
   Nothing that the player does changes what arrives.
+- A rider is drawn round from a roundness of 50, and wags from a wiggle of 50. It gains a spot or more
+  at 30, 50 and 70. It has frost above it below a warmth of 33, and steam from 66.
 - The map plots two traits, and each cell stands for the levels at its middle. It borrows the other two
   from the nearest recent arrival on it, the newest in a tie, or from the shelf until there are any.
 - A cell is wrong if it goes to the wrong bin for that arrival, and is within 14 levels of it, adding

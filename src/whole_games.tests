@@ -108,7 +108,7 @@ fn expect_screen(frame: tui.Frame, plain: PlainGame) {
 
   gate_column = lines[3].char_list().find('╔') else panic("there's no gate:\n{screen}")
   expect_lane(lines[2], plain)
-  expect_riders(lines[4], gate_column, plain)
+  expect_riders(lines[3..6], gate_column, plain)
   expect_bins(
     words_in(lines[3], gate_column + 8, gate_column + 16),
     words_in(lines[5], gate_column + 8, gate_column + 16),
@@ -247,12 +247,22 @@ fn peeking(head: Str) -> Kind? {
   if head == "U^.^U" { Kind.puppy } else { Kind.muffin }
 }
 
-// The puppies among the next few riders are the ones that will reach the gate.
-fn expect_riders(heads: Str, gate_column: Int, plain: PlainGame) {
+// The next few riders are the ones that will reach the gate, and each is drawn by its traits.
+fn expect_riders(rows: [Str], gate_column: Int, plain: PlainGame) {
   for place in 1..5 {
     column = gate_column - 6 - 8 * place + plain.steps % 8
     coming = seasons.arrival_at(plain.seed, plain.history.size + place)
-    expect (columns_of(heads, column, column + 5) == "U^.^U") == (coming.kind == :puppy)
+    [roundness, warmth, spots, wiggle] = coming.traits
+
+    air = if warmth < 33 { "* *" } else if warmth < 66 { "" } else { ") )" }
+    coat = ["   ", " . ", ". :", ":•:"][[30, 50, 70].count(level => spots >= level)]
+    body = if roundness < 50 { "/{coat}\\" } else { "({coat})" }
+    picture = if coming.kind == :muffin { [air, body, "\\|||/"] } else { [air, "U^.^U", body] }
+    expect rows.map(row => columns_of(row, column, column + 5)) == picture
+
+    // The wiggle goes from side to side.
+    side = if plain.steps % 2 == 0 { column - 1 } else { column + 5 }
+    expect (columns_of(rows[2], side, side + 1) == "~") == (wiggle >= 50)
   }
 }
 

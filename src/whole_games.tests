@@ -134,6 +134,43 @@ fn expect_screen(frame: tui.Frame, plain: PlainGame) {
   // The map fills the rest, as far as the belt goes.
   width = gate_column + 37 - 50
   expect_map(lines[7..lines.size - 1].map(line => columns_of(line, 50, 50 + width)), width, plain)
+
+  if lines[top + 2].contains("(now:") and plain.chosen() is some(shown) {
+    note = styled[top + 2].first_where(run => run.text.contains("(now:"))
+    expect note?.style.color
+      == if plain.try_out(shown.arrival).is_mistake() { tui.Color.red } else { :green }
+  }
+
+  expect_mark_styles(styled[8..styled.size - 5].map(row => cells_of(row)[50..50 + width]), plain)
+}
+
+fn cells_of(row: [tui.Run]) -> List<tui.Run> {
+  row.flat_map(run => run.text.char_list().map(char => tui.Run { ..run, text: "{char}" }))
+}
+
+fn color_of(kind: Kind) -> tui.Color {
+  if kind == :muffin { :yellow } else { :cyan }
+}
+
+// On the map, a slot's digit has its example's color, and only the chosen arrival's letter is lit.
+fn expect_mark_styles(rows: [List<tui.Run>], plain: PlainGame) {
+  var lit = List<(Int, Int)>()
+  for y, row in rows.reversed() {
+    for x, cell in row {
+      if cell.text.to_int() is some(number) {
+        expect cell.style.color == color_of(plain.shelf[number - 1].kind)
+      } else if cell.style.reverse {
+        lit.push((x, y))
+      }
+    }
+  }
+
+  traits = plain.chosen()?.arrival.traits else {
+    expect lit.is_empty()
+    return
+  }
+
+  expect lit == [(traits[plain.across] * rows[0].size / 100, traits[plain.up] * rows.size / 100)]
 }
 
 fn expect_dimmed(row: [tui.Run], dials: [Int]) {

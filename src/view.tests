@@ -334,3 +334,11 @@ test "nothing is written in its background's color, whatever the terminal" (seed
     }
   }
 }
+
+test "a very old example isn't shown as younger than it is" {
+  set_time_limit(120s)
+  var player = Player.new()
+  player.skip_arrivals(112_060)
+  player.press("\r")
+  expect not player.words_from("1 m Vanilla").contains(" 11206✗")
+}

@@ -24,6 +24,7 @@
 - A picked arrival stays picked while the belt runs on. Shelving it goes back to the newest.
 - A trait whose dial is at 0 is dimmed. A verdict is shown as it was given, with the gaps and the
   dimmed traits that it had then. A voter that has left its slot has a dash for a number.
+- An example's age is how many arrivals have passed the gate since it did. From 10,000 it reads 10k+.
 - A season is 50 arrivals. It drifts over the first 32 to one of its two fashions, which the seed picks.
   Nothing that the player does changes what arrives.
 - A rider is drawn round from a roundness of 50, and wags from a wiggle of 50. It gains a spot or more

@@ -25,6 +25,20 @@ test "the screen agrees with the plain game through a long game" {
   _ = play(seed, size, moves)
 }
 
+test "every number on the screen is still right as it gains digits" {
+  set_time_limit(120s)
+  var player = Player.new(), plain = PlainGame.new(1)
+  for count in [9, 10, 99, 100, 999, 1000, 9999, 10_000, 99_999, 100_000] {
+    while plain.history.size < count {
+      player.skip_arrivals(1)
+      plain.make(:run(8))
+    }
+
+    player.press("\r")
+    expect_screen(player.frame(), plain)
+  }
+}
+
 test "the screen agrees with the plain game on a shelf of one kind, and with every dial at 0" {
   kind = each(Kind.all)
   var moves = List<Move>(), slot = 0, id = 0
@@ -193,7 +207,8 @@ fn expect_shelf(rows: [Text], plain: PlainGame) {
   dials = plain.dials.map(dial => "●".repeat(dial) + "·".repeat(5 - dial))
   expect rows[0] == "counts for {dials.join(" ")}"
   for slot, example in plain.shelf {
-    age = plain.history.count(past => past.arrival.id > example.id)
+    since = plain.history.count(past => past.arrival.id > example.id)
+    age = if since < 10_000 { "{since}" } else { "10k+" }
     blame = plain.recent().count(past => has_misled(example, past))
     note = if blame > 0 { " ✗{blame}" } else { "" }
     expect rows[slot + 1] == "{slot + 1} {described(example)} {age}{note}"

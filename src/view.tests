@@ -340,5 +340,5 @@ test "a very old example isn't shown as younger than it is" {
   var player = Player.new()
   player.skip_arrivals(112_060)
   player.press("\r")
-  expect not player.words_from("1 m Vanilla").contains(" 11206✗")
+  expect player.words_from("1 m Vanilla").contains(" 10k+ ✗5 ")
 }

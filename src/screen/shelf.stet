@@ -48,12 +48,17 @@ fn draw_dials(edit frame: Frame, weights: Weights) {
   }
 }
 
+// There's room for four digits.
+fn age_label(age: Int) -> Text {
+  if age < 10_000 { look.right_aligned(age, 4) } else { "10k+" }
+}
+
 fn draw_slot(edit frame: Frame, played: Game, slot: Slot) {
   row = slot + 2
   example = played.gate.shelf[slot]
   frame.put(1, row, "{slot + 1}", look.strong)
   draw_example(edit frame, row, example, played.gate.weights)
-  frame.put(note_column - 1, row, look.right_aligned(played.age_of(example), 4), look.muted)
+  frame.put(note_column - 1, row, age_label(played.age_of(example)), look.muted)
 
   blame = played.mistakes_swayed_by(example)
   if blame > 0 { frame.put(note_column + 4, row, "✗{blame}", look.bad) }

@@ -42,9 +42,11 @@ pub type App {
   claim every method except [swap_into, undo_swap] { @game.gate.shelf == old @game.gate.shelf }
   claim every method except [turn_dial] { @game.gate.weights == old @game.gate.weights }
 
-  // Nothing that the player does changes the belt, the tallies or a verdict that has been given.
+  // Nothing that the player does changes what arrives, the tallies or a past verdict.
   claim every method except [step] {
-    @game.belt == old @game.belt and @game.recent == old @game.recent
+    @game.seed == old @game.seed
+      and @game.belt == old @game.belt
+      and @game.recent == old @game.recent
   }
 
   // The pick is a copy, so it needs a rule of its own: it's never altered, and never made up.

@@ -4,6 +4,12 @@
 - Where does a misdirected puppy come back to? Here it trots home to the kennel and doesn't ride
   again, so that no puppy is counted twice.
 - SPEC.md gives no way to win or lose. Here nobody loses, and play goes on year after year.
+- How far back does "can always show the examples that swayed it" go? Here it's the last 20 arrivals,
+  which is 8 seconds at the fastest pace, and a picked one for as long as it's picked. The game could
+  keep them all, but it would need a way to scroll back.
+- When should the headline change? Here it's as a season begins, so it describes where the drift is
+  going, and the opening varieties' own headline is never shown. Changing it a third of the way in
+  would be a better hint: a simulated player who follows it then gets 87% right, and at once 80%.
 
 ## Rules that must always hold
 1. The gate copies the majority of the three examples on its shelf that are most like the arrival.

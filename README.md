@@ -66,16 +66,18 @@ drawn. They don't rule out a panic, except in undo, and they don't cover src/mai
 - A trait whose dial is at 0 never changes where an arrival goes, and nothing goes to the basket
   unless the shelf has at least two muffins.
 - A verdict is kept as it was given, with its voters, until 20 newer ones push it out. Swaps and dials
-  don't alter it, and running the belt doesn't move a pick.
+  don't alter it. A pick is one of those verdicts, and is never altered either, and running the belt
+  doesn't move it. Which one each key picks is only tested.
 - An arrival that passes the gate adds one to the tally for what it was and where it went, and to no
-  other. Everything that was put on the belt is either still on it or counted. Swaps, dials and picks
-  change no tally.
+  other. The seed's arrivals pass in order, so none is skipped or counted twice, and nothing that the
+  player does changes what arrives. Swaps, dials and picks change no tally.
 - Every puppy that's sent to the basket sets off for home. Each step of the belt brings it a step
   nearer or all the way, with nothing about it changed.
 - Running the belt never changes the shelf or the dials, even at the end of a year. The screen changes
   the shelf only when 1 to 8 or u is pressed, and the dials only when one of their letters is. That
   each key picks the right slot or dial is only tested.
-- A swap puts the chosen arrival in its slot and changes no other, and undo puts back what was there.
+- A swap puts the chosen arrival in its slot and changes no other. Undo puts back what the last swap
+  took away, however long ago that was.
 - The drift moves no trait by more than 4 levels from one arrival to the next, in any year. That
   leaves out each arrival's own luck: its kind and variety, its scatter, and a season's wild trait.
 - Given the arrivals that the map is drawn from, its reading at a point is what the gate would do
@@ -87,17 +89,20 @@ drawn. They don't rule out a panic, except in undo, and they don't cover src/mai
 - **The keys and the screen.** Generated games, and three long ones in windows of different sizes, are
   played through the keys beside a plain version of the game. After every move the screen has to
   agree with it: the verdict and its voters, the shelf, the dials, the tallies, honesty, the gate's
-  arrow, the puppies on their way home, every cell of the map and the yearly report. The plain version
-  shares the real game's arrivals and headlines, and the report's stars and remarks, which have
-  tests of their own.
+  arrow, the riders' pictures, the puppies on their way home, every cell of the map and the yearly
+  report. One more game is left alone for 100,000 arrivals, and compared as its numbers gain digits.
+  The plain version shares the real game's arrivals and headlines, and the report's stars and
+  remarks, which have tests of their own. Keys do the same however quickly they're typed.
+- **Styles.** The right traits are dimmed, the pick is lit on the map, and a slot's digit and the note
+  on a changed verdict have the right colors. With any palette, no text is in its background's color.
 - **That the belt runs,** and waits when it should. So it's only tested that a stray gets its steps.
 - **That playing matters.** In the first and the third year of twenty simulated games, a gate that's
   left alone gets at most 60% right, one whose mistakes are shelved gets at least 75%, and turning
   the dials as well adds at least 5 points. One that's tended for a year and then left gets at most 70%.
-- **The seasons.** With today's recipes and breeds the drift is at most 3 levels, a season drifts all
-  the way to its fashion, and nothing that the player does changes what arrives.
+- **The seasons.** With today's recipes and breeds the drift is at most 3 levels, and a season drifts
+  all the way to its fashion.
 
-Nothing checks the colors and other styles, or how a rider's picture shows its traits.
+Nothing checks the other colors and styles, or how well they show against a terminal's own background.
 
 ## What's checked as it runs
 A level stays from 0 to 99, a dial from 0 to 5 and a slot from 1 to 8, and the map's two traits differ.

@@ -1,0 +1,59 @@
+// Checks that the headline tells the player the truth about what's coming to the gate.
+import ./playing { Player, left }
+
+const opening = "Blueberry or chihuahua? For now, the wiggle gives it away."
+const showers = "Sun and showers scramble warmth. Pugs pass for buns, but for the spots."
+const heatwave = "A heatwave scrambles warmth. Watch the wiggle: jelly wobbles, pups doze."
+const woollens = "Woollens and gift wrap hide roundness. Lava cakes wiggle, and so do huskies."
+const mud = "Mud puts spots on everything. Feel for the warmth of a hot cross bun."
+const seaside = "Sea breezes make everything wiggle. Go by roundness: ice cream slumps."
+
+fn Player.headline(edit self) -> Text { @screen().lines()[1].trim() }
+
+// Runs the belt until this many have passed the gate, and returns the headline then.
+fn Player.headline_at(edit self, passed: Int) -> Text {
+  @skip_arrivals(passed - @sorted_count())
+  if @state.card is not none { @press("\r") }
+  @headline()
+}
+
+test "a game opens with the opening varieties' headline, which stays until the first Pug is next" {
+  var player = Player.new()
+  expect player.headline_at(0) == opening
+  expect player.headline_at(15) == opening
+  expect player.headline_at(16) == showers and player.words_from("▸").starts_with("p Chihuahua")
+  player.skip_arrivals(1)
+  expect player.words_from("▸").starts_with("p Pug")
+}
+
+test "spring's headline stays for the first 16 arrivals of summer" {
+  var player = Player.new()
+  for passed in [50, 65] {
+    expect player.headline_at(passed) == showers and player.screen().contains("summer of year 1")
+  }
+
+  expect player.headline_at(66) == heatwave
+  player.skip_arrivals(1)
+  expect player.words_from("▸").starts_with("p Golden")
+}
+
+test "picking an older arrival doesn't bring back an older headline" {
+  var player = Player.new()
+  player.skip_arrivals(66)
+  for key in [" ", left, left, left, left, left, "1", "r"] {
+    player.press(key)
+    expect player.headline() == heatwave
+  }
+}
+
+test "winter's headline stays across the end of the year" {
+  var player = Player.new()
+  player.skip_arrivals(200)
+  expect player.screen().contains("report for year 1")
+  for passed in [200, 215] {
+    expect player.headline_at(passed) == woollens and player.screen().contains("spring of year 2")
+  }
+
+  expect player.headline_at(216) == mud
+  expect player.headline_at(266) == seaside
+}

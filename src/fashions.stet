@@ -1,5 +1,5 @@
 // What muffins and puppies can look like in each season.
-import ./arrival { Kind, Trait, max_level }
+import ./arrival { Arrival, Kind, Trait, max_level }
 
 pub type Season = spring | summer | autumn | winter
 
@@ -27,6 +27,12 @@ pub fn Fashion.variety(self, kind: Kind, index: Int) -> read Variety {
     :muffin => @recipes[index]
     :puppy => @breeds[index]
   }
+}
+
+// Whether this muffin is one of its recipes, or this puppy one of its breeds.
+pub spec fn Fashion.includes(self, rider: Arrival) -> Bool {
+  varieties = if rider.kind == :muffin { @recipes } else { @breeds }
+  any listed in varieties { listed.name == rider.variety }
 }
 
 fn variety(name: Str, typical: [TypicalLevel; 4]) -> Variety { Variety { name, typical } }

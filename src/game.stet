@@ -1,6 +1,7 @@
 // One game: the seasons feed the belt, the belt feeds the gate, and the player tends the gate.
 import ./arrival { Arrival, Trait }
 import ./belt { Belt, Sorting }
+import ./fashions { Fashion }
 import ./gate { Gate, Slot, Weight, bin_for, shelf_size }
 import ./seasons
 
@@ -41,6 +42,14 @@ pub fn Game.new(seed: Int) -> Game {
 
 // The number of the season that the next arrival at the gate belongs to.
 pub fn Game.season(self) -> Int { seasons.season_of(@belt.tallies.total()) }
+
+// The fashion that the headline describes.
+pub fn Game.fashion(self) -> Fashion {
+  // The next arrival at the gate is one of its varieties.
+  claim result.includes(@belt.riders[0])
+
+  seasons.fashion_of(@seed, @season())
+}
 
 // All that a step of the belt has to do, apart from walking the strays.
 pub spec fn has_run_one_step(before: Game, after: Game) -> Bool {

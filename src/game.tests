@@ -12,10 +12,9 @@ fn Game.mend_last_mistake(edit self) {
   _ = @shelve(slot, last.arrival)
 }
 
-// Once a season is under way, this player turns its telling trait up and its wild trait down.
+// As soon as a headline appears, this player turns its telling trait up and its wild trait down.
 fn Game.follow_headline(edit self) {
-  if @belt.tallies.total() % seasons.season_length != seasons.season_length / 3 { return }
-  fashion = seasons.fashion_of(@seed, @season())
+  fashion = @fashion()
   for dial in Trait.all {
     @gate.weights[Int(dial)] = if fashion.telling == dial {
       4
@@ -60,6 +59,27 @@ test "a gate that's left alone goes wrong, and both swaps and dials help" {
   swapping = percent_right(year, year, (edit played) => played.mend_last_mistake())
   attentive = percent_right(year, year, (edit played) => played.tend_attentively())
   expect idle <= 60 and swapping >= 75 and attentive >= swapping + 5
+}
+
+// How many of each season's first 16 arrivals were sorted rightly, in twelve games of two years.
+fn right_early_in_seasons(tend: fn(edit Game)) -> Int {
+  var right = 0
+  for seed in 0..12 {
+    var played = Game.new(seed)
+    for _ in 0..2 * year_length {
+      tend(edit played)
+      played.sort_arrivals(1)
+      last = played.recent[played.recent.size - 1]
+      right += Int(last.is_right() and last.arrival.id % seasons.season_length < 16)
+    }
+  }
+
+  right
+}
+
+test "following the headline at once beats leaving the dials alone, even as a season begins" {
+  expect right_early_in_seasons((edit played) => played.tend_attentively())
+    > right_early_in_seasons((edit played) => played.mend_last_mistake())
 }
 
 test "a gate that was well tended for a year goes wrong if it's then left alone" {

@@ -1,4 +1,5 @@
 // Checks that the headline tells the player the truth about what's coming to the gate.
+import ./fashions { Fashion, Season }
 import ./playing { Player, left }
 
 const opening = "Blueberry or chihuahua? For now, the wiggle gives it away."
@@ -7,6 +8,16 @@ const heatwave = "A heatwave scrambles warmth. Watch the wiggle: jelly wobbles, 
 const woollens = "Woollens and gift wrap hide roundness. Lava cakes wiggle, and so do huskies."
 const mud = "Mud puts spots on everything. Feel for the warmth of a hot cross bun."
 const seaside = "Sea breezes make everything wiggle. Go by roundness: ice cream slumps."
+
+fn every_fashion() -> List<Fashion> {
+  var all: List<Fashion> = [fashions.opening]
+  for season in Season.all { all.extend(fashions.choices(season)) }
+  all
+}
+
+fn Fashion.names(self) -> List<Text> {
+  @recipes.map(recipe => recipe.name) + @breeds.map(breed => breed.name)
+}
 
 fn Player.headline(edit self) -> Text { @screen().lines()[1].trim() }
 
@@ -56,4 +67,15 @@ test "winter's headline stays across the end of the year" {
 
   expect player.headline_at(216) == mud
   expect player.headline_at(266) == seaside
+}
+
+test "the headline is that of the only fashion with the next arrival's variety" (seed: Int) {
+  set_time_limit(120s)
+  var player = Player.new(seed: seed)
+  for passed in 0..270 {
+    shown = player.headline_at(passed)
+    next = player.state.game.belt.riders[0]
+    owners = every_fashion().filter(fashion => fashion.names().has(next.variety))
+    expect owners.map(fashion => fashion.headline) == [shown]
+  }
 }

@@ -1,6 +1,8 @@
 // A slow, plain version of the game, written from NOTES.md and README.md. It takes its arrivals
-// from the real seasons and shares nothing else, so that one slip can't change both.
+// and each season's fashion from the real game and shares nothing else, so that one slip can't
+// change both.
 import ./arrival { Arrival, Kind, Trait, Traits }
+import ./fashions
 import ./seasons
 
 pub type Steps = Int where 1 <= it <= 400
@@ -77,6 +79,13 @@ pub fn PlainGame.try_out(self, rider: Arrival) -> Passing {
 
 pub fn PlainGame.recent(self) -> [Passing] { @history.last_items(20) }
 pub fn PlainGame.chosen(self) -> Passing? { @history.get(@picked_id else @history.size - 1) }
+
+// It's that of the last season to have had 16 of its arrivals pass the gate.
+pub fn PlainGame.headline(self) -> Text {
+  sixteenth =
+    @history.last_where(past => past.arrival.id % 50 == 15) else return fashions.opening.headline
+  seasons.fashion_of(@seed, sixteenth.arrival.id / 50).headline
+}
 
 pub fn PlainGame.make(edit self, move: Move) {
   recent_ids = @recent().map(past => past.arrival.id)

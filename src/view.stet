@@ -106,8 +106,7 @@ fn handle_keys(edit state: App) {
 
 fn show_game(state: App, has_spare_rows: Bool) {
   title_bar(state)
-  headline = seasons.fashion_of(state.game.seed, state.game.season()).headline
-  ui.label(" {headline}", style: tui.Style { italic: true })
+  ui.label(" {state.game.fashion().headline}", style: tui.Style { italic: true })
   ui.canvas(height: :fixed(conveyor.height), (edit frame) => {
     conveyor.draw(edit frame, state.game, state.last_home)
   })

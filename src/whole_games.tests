@@ -255,7 +255,7 @@ fn expect_title(title: Str, headline: Str, plain: PlainGame) {
   name = ["spring", "summer", "autumn", "winter"][season % 4]
   expect title.contains(" {name} of year {season / 4 + 1} ")
   expect title.count("▪") == plain.history.size % 50 / 5
-  expect headline.trim() == seasons.fashion_of(plain.seed, season).headline
+  expect headline.trim() == plain.headline()
 
   recent = plain.recent()
   honesty = title.cut_text("honesty").1?.trim()

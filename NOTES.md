@@ -7,9 +7,6 @@
 - How far back does "can always show the examples that swayed it" go? Here it's the last 20 arrivals,
   which is 8 seconds at the fastest pace, and a picked one for as long as it's picked. The game could
   keep them all, but it would need a way to scroll back.
-- When should the headline change? Here it's as a season begins, so it describes where the drift is
-  going, and the opening varieties' own headline is never shown. Changing it a third of the way in
-  would be a better hint: a simulated player who follows it then gets 87% right, and at once 80%.
 
 ## Rules that must always hold
 1. The gate copies the majority of the three examples on its shelf that are most like the arrival.
@@ -20,6 +17,7 @@
 5. Only I change the shelf and the dials, and a trait that I turn down to 0 counts for nothing.
 6. Muffins and puppies change slowly enough that I can keep up, and far enough that I have to.
 7. The map shows what the gate would really do, as it's set now.
+8. The headline is always about the varieties that the next arrival at the gate is one of.
 
 ## Other rules
 - The gap between an arrival and an example is the difference in each trait (0 to 99) times its dial
@@ -33,6 +31,9 @@
 - An example's age is how many arrivals have passed the gate since it did. From 10,000 it reads 10k+.
 - A season is 50 arrivals. It drifts over the first 32 to one of its two fashions, which the seed picks.
   Nothing that the player does changes what arrives.
+- A season's 17th arrival is the first with one of its varieties' names, so its headline appears once
+  16 have passed the gate. Until then the previous one stays, across the end of a year too, and a game
+  opens with the opening varieties'. The title bar and the report go by the season itself.
 - A rider is drawn round from a roundness of 50, and wags from a wiggle of 50. It gains a spot or more
   at 30, 50 and 70. It has frost above it below a warmth of 33, and steam from 66.
 - The map plots two traits, and each cell stands for the levels at its middle. It borrows the other two

@@ -48,7 +48,7 @@ pub fn Game.fashion(self) -> Fashion {
   // The next arrival at the gate is one of its varieties.
   claim result.includes(@belt.riders[0])
 
-  seasons.fashion_of(@seed, @season())
+  seasons.fashion_at(@seed, @belt.tallies.total())
 }
 
 // All that a step of the belt has to do, apart from walking the strays.

@@ -38,6 +38,18 @@ fn drift_at(seed: Int, id: Int) -> Drift {
   }
 }
 
+// Arrivals take the new varieties' names from halfway through the drift.
+fn Drift.nearer_fashion(self) -> read Fashion {
+  if @progress < drift_length / 2 { @from } else { @to }
+}
+
+// The fashion whose varieties this arrival is one of. Early in a season, it's still the last one.
+pub fn fashion_at(seed: Int, id: Int) -> Fashion {
+  require id >= 0
+
+  drift_at(seed, id).nearer_fashion()
+}
+
 fn blend(from: Level, to: Level, progress: Progress) -> Level {
   claim if progress == 0 { result == from }
   claim if progress == drift_length { result == to }
@@ -76,11 +88,10 @@ fn Drift.make(self, id: Int, luck: Luck) -> Arrival {
   var traits: Traits = [0; 4]
   for index, measured in Trait.all { traits[index] = @level(luck, measured) }
 
-  fashion = if @progress < drift_length / 2 { @from } else { @to }
   Arrival {
     id,
     kind: luck.kind,
-    variety: fashion.variety(luck.kind, luck.variety_index).name,
+    variety: @nearer_fashion().variety(luck.kind, luck.variety_index).name,
     traits,
   }
 }

@@ -18,6 +18,8 @@
 6. Muffins and puppies change slowly enough that I can keep up, and far enough that I have to.
 7. The map shows what the gate would really do, as it's set now.
 8. The headline is always about the varieties that the next arrival at the gate is one of.
+9. A headline never sends me to the wrong dial. It names the trait to trust, and the one to turn down
+   if there is one.
 
 ## Other rules
 - The gap between an arrival and an example is the difference in each trait (0 to 99) times its dial

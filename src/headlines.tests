@@ -1,5 +1,6 @@
 // Checks that the headline tells the player the truth about what's coming to the gate.
-import ./fashions { Fashion, Season }
+import ./arrival { Trait }
+import ./fashions { Fashion, Season, scatter }
 import ./playing { Player, left }
 
 const opening = "Blueberry or chihuahua? For now, the wiggle gives it away."
@@ -78,4 +79,61 @@ test "the headline is that of the only fashion with the next arrival's variety" 
     owners = every_fashion().filter(fashion => fashion.names().has(next.variety))
     expect owners.map(fashion => fashion.headline) == [shown]
   }
+}
+
+// The ways in which a headline gives advice, with _ for the trait. Add any new wording here.
+const words_to_trust = [
+  "the _ gives it away",
+  "but for the _",
+  "Feel for the _",
+  "Watch the _",
+  "Go by _",
+  "Only _ tells",
+  "count the _",
+  "Lava cakes _",
+  "Trust _",
+]
+
+const words_to_turn_down = [
+  "scramble _",
+  "scrambles _",
+  "hide _",
+  "put _ on everything",
+  "puts _ on everything",
+  "make everything _",
+]
+
+fn traits_named(headline: Str, wordings: [Str]) -> List<Trait> {
+  Trait.all.filter(
+    named => wordings.any(words => headline.contains(words.replace("_", named.name)))
+  )
+}
+
+// Whether each recipe is far enough from its lookalike in this trait to be told from it.
+fn Fashion.is_told_by(self, measured: Trait) -> Bool {
+  index = Int(measured)
+  @wild != measured and [0, 1].all(pair => {
+    (@recipes[pair].typical[index] - @breeds[pair].typical[index]).abs() > 4 * scatter
+  })
+}
+
+test "a headline says to trust the trait that tells, to turn down the wild one, and no more" {
+  fashion = each(every_fashion())
+  trusted = traits_named(fashion.headline, words_to_trust)
+  expect trusted == Trait.all.filter(measured => fashion.is_told_by(measured))
+  expect trusted == [fashion.telling]
+
+  turned_down = traits_named(fashion.headline, words_to_turn_down)
+  expect turned_down == Trait.all.filter(measured => fashion.wild == measured)
+
+  mentions = Trait.all.sum(measured => fashion.headline.lower_ascii().count(measured.name))
+  expect mentions == trusted.size + turned_down.size
+}
+
+test "a headline mentions some of its own varieties, and nobody else's" {
+  fashion = each(every_fashion())
+  words = fashion.headline.lower_ascii()
+  mentioned =
+    every_fashion().filter(other => other.names().any(name => words.contains(name.lower_ascii())))
+  expect mentioned == [fashion]
 }

@@ -292,6 +292,7 @@ fn Player.runs_after(self, keys: Str) -> Bool {
 }
 
 test "every headline fits the smallest screen" {
+  expect fashions.opening.headline.size < min_columns
   for fashion in fashions.choices(each(fashions.Season.all)) {
     expect fashion.headline.size < min_columns
   }

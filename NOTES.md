@@ -44,6 +44,7 @@
   both axes. Or else it's torn if the gaps to each kind's second nearest example are within 15%.
 - A recent arrival's mark on the map is a capital if the gate would get it wrong now. Where marks share
   a cell, the picked arrival shows first, then a mistake, then a slot's digit.
+- A ✓ is green and a ✗ is red, wherever they're drawn.
 - On the map, the picked arrival's letter is lit, and a slot's digit is yellow for a muffin and cyan for
   a puppy. Where a verdict would be different now, the note is green if that mends it and red if not.
 - The report gives one star from 70%, two from 80% and three from 90%.

@@ -336,6 +336,27 @@ test "nothing is written in its background's color, whatever the terminal" (seed
   }
 }
 
+// Each ✓ and ✗ in this row, from left to right, with its color.
+fn ticks_in(row: [tui.Run]) -> Text {
+  marks = row.flat_map(run => {
+    run.text.char_list().filter(char => char is '✓' | '✗').map(char => "{run.style.color} {char}")
+  })
+
+  marks.join(", ")
+}
+
+test "a right verdict has a green ✓ and a mistake a red ✗, at the gate and in the tallies too" {
+  (passed, rider, tick) = each((1, "p Chihuahua", "green ✓"), (22, "m Lemon", "red ✗"))
+  var player = Player.new()
+  player.skip_arrivals(passed)
+  expect player.words_from("▸").starts_with(rider) and player.words_from("▸").contains(" box ")
+
+  rows = player.frame().runs()
+  expect ticks_in(rows[5]) == tick   // on the gate
+  expect ticks_in(rows[18]) == tick  // beside the verdict
+  expect ticks_in(rows[4]) == "green ✓, red ✗" and ticks_in(rows[6]) == "red ✗, green ✓"
+}
+
 test "a very old example isn't shown as younger than it is" {
   set_time_limit(120s)
   var player = Player.new()

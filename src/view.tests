@@ -357,6 +357,13 @@ test "a right verdict has a green ✓ and a mistake a red ✗, at the gate and i
   expect ticks_in(rows[4]) == "green ✓, red ✗" and ticks_in(rows[6]) == "red ✗, green ✓"
 }
 
+test "the help's ✗ is red, like those on the shelf that it explains" {
+  var player = Player.new()
+  player.press("?")
+  row = player.screen().lines().find_where(line => line.contains("On the shelf, ✗3 marks"))
+  expect ticks_in(player.frame().runs()[row else panic("the help doesn't explain ✗")]) == "red ✗"
+}
+
 test "a very old example isn't shown as younger than it is" {
   set_time_limit(120s)
   var player = Player.new()

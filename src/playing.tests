@@ -61,3 +61,13 @@ pub fn dimmed_traits(row: [tui.Run]) -> List<Bool> {
   is_dim = row.flat_map(run => List.filled(run.text.char_count(), run.style.dim))
   [19, 25, 31, 37].map(column => is_dim[column])
 }
+
+// Every ✓ on the screen is green, and every ✗ is red.
+pub fn expect_tick_colors(frame: tui.Frame) {
+  for row in frame.runs() {
+    for run in row {
+      if run.text.contains("✓") { expect run.style.color == :green }
+      if run.text.contains("✗") { expect run.style.color == :red }
+    }
+  }
+}

@@ -1,7 +1,7 @@
 import colors
 import ./fashions
 import ./game
-import ./playing { Player, columns_of, dimmed_traits, left, right }
+import ./playing { Player, columns_of, dimmed_traits, expect_tick_colors, left, right }
 
 test "the belt runs by itself, and Space stops and starts it" {
   var player = Player.new()
@@ -362,6 +362,15 @@ test "the help's ✗ is red, like those on the shelf that it explains" {
   player.press("?")
   row = player.screen().lines().find_where(line => line.contains("On the shelf, ✗3 marks"))
   expect ticks_in(player.frame().runs()[row else panic("the help doesn't explain ✗")]) == "red ✗"
+}
+
+test "a ✓ is green and a ✗ is red wherever they're drawn, cards and all" (seed: Int, age: u8) {
+  var player = Player.new(each((80, 24), (140, 40)), seed)
+  player.skip_arrivals(each(age, 200))  // The report comes at 200.
+  for keys in ["", "\r", "m", "1", "?"] {
+    player.press(keys)
+    expect_tick_colors(player.frame())
+  }
 }
 
 test "a very old example isn't shown as younger than it is" {

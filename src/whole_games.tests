@@ -5,7 +5,7 @@ import extra/tui
 import ./arrival { Arrival, Kind, Trait }
 import ./plain_game { Move, Passing, PlainGame, letter }
 import ./plain_map
-import ./playing { Player, columns_of, dimmed_traits, left, right }
+import ./playing { Player, columns_of, dimmed_traits, expect_tick_colors, left, right }
 import ./report
 import ./seasons
 
@@ -155,6 +155,7 @@ fn expect_screen(frame: tui.Frame, plain: PlainGame) {
       == if plain.try_out(shown.arrival).is_mistake() { tui.Color.red } else { :green }
   }
 
+  expect_tick_colors(frame)
   expect_mark_styles(styled[8..styled.size - 5].map(row => cells_of(row)[50..50 + width]), plain)
 }
 

@@ -1,5 +1,6 @@
 // The cards that cover the game and hold the belt until the player presses Enter.
 import extra/term_ui as ui
+import extra/tui { Run }
 import ./fashions { Season }
 import ./report { Report }
 import ./screen/look
@@ -69,7 +70,11 @@ pub fn show_help(is_paused: Bool) -> Bool {
     }
 
     ui.label("")
-    ui.text("On the shelf, ✗3 marks an example that voted for 3 recent mistakes.")
+    ui.styled_text([
+      Run { text: "On the shelf, " },
+      Run { text: "✗3", style: look.bad },
+      Run { text: " marks an example that voted for 3 recent mistakes." },
+    ])
     ui.text("Don't worry about the puppies. They always find their way home.")
   })
 }

@@ -1,17 +1,13 @@
 # Notes
 
 ## Open questions
-- Where does a misdirected puppy come back to? Here it trots home to the kennel and doesn't ride
-  again, so that no puppy is counted twice.
-- SPEC.md gives no way to win or lose. Here nobody loses, and play goes on year after year.
-- How far back does "can always show the examples that swayed it" go? Here it's the last 20 arrivals,
-  which is 8 seconds at the fastest pace, and a picked one for as long as it's picked. The game could
-  keep them all, but it would need a way to scroll back.
+None.
 
 ## Rules that must always hold
 1. The gate copies the majority of the three examples on its shelf that are most like the arrival.
    It never peeks at what the arrival really is.
-2. I can always see the examples that swayed the gate, even after I've taken them off the shelf.
+2. I can always see the examples that swayed the gate, even after I've taken them off the shelf. That's
+   for the last 20 arrivals, and for a picked one for as long as it's picked.
 3. Every arrival is counted once, in the tally for what it was and where it went.
 4. Every puppy that's sent to the basket comes home, just as it was.
 5. Only I change the shelf and the dials, and a trait that I turn down to 0 counts for nothing.
@@ -22,6 +18,8 @@
    if there is one.
 
 ## Other rules
+- Nobody wins or loses, and play goes on year after year.
+- A misdirected puppy goes home to the kennel, and doesn't ride again.
 - The gap between an arrival and an example is the difference in each trait (0 to 99) times its dial
   (0 to 5), added up. Of two examples with the same gap, the higher on the shelf votes first. So with
   every dial at 0, the top three vote.

@@ -53,6 +53,9 @@ arrivals that went to the right place. On the shelf, `✗4` marks an example tha
 mistakes. The map shows what the gate would do as it's set now: `?` where it's a close call, and `×`
 where it would get something like a recent arrival wrong. Its digits are the shelf's slots.
 
+You can see the examples that swayed the gate for the last 20 arrivals, and for a picked one for as
+long as it's picked. Pause the belt if you want longer to look.
+
 It takes two examples to win a vote, and each season has two recipes and two breeds. The headline
 hints at the trait to trust, and the one to turn down.
 

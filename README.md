@@ -57,7 +57,8 @@ You can see the examples that swayed the gate for the last 20 arrivals, and for 
 long as it's picked. Pause the belt if you want longer to look.
 
 It takes two examples to win a vote, and each season has two recipes and two breeds. The headline
-hints at the trait to trust, and the one to turn down.
+is about the ones that are coming to the gate now, so it changes 16 arrivals into a season. It hints
+at the trait to trust, and the one to turn down if there is one.
 
 ## What's proved
 The proofs are about the game's state. But for where a mark goes on the map, they stop short of what's
@@ -83,6 +84,8 @@ drawn. They don't rule out a panic, except in undo, and they don't cover src/mai
   took away, however long ago that was.
 - The drift moves no trait by more than 4 levels from one arrival to the next, in any year. That
   leaves out each arrival's own luck: its kind and variety, its scatter, and a season's wild trait.
+- The recipes and breeds that the headline is taken from always include the next arrival at the gate.
+  That it's drawn, what its words say, and that the names change after 16 arrivals are only tested.
 - Given the arrivals that the map is drawn from, its reading at a point is what the gate would do
   with the nearest of them if that were moved there. A mark is put in the cell that its traits fall
   in, the right way up. Choosing those arrivals and marks, painting the readings and telling a close
@@ -94,14 +97,20 @@ drawn. They don't rule out a panic, except in undo, and they don't cover src/mai
   agree with it: the verdict and its voters, the shelf, the dials, the tallies, honesty, the gate's
   arrow, the riders' pictures, the puppies on their way home, every cell of the map and the yearly
   report. One more game is left alone for 100,000 arrivals, and compared as its numbers gain digits.
-  The plain version shares the real game's arrivals and headlines, and the report's stars and
-  remarks, which have tests of their own. Keys do the same however quickly they're typed.
+  The plain version shares the real game's arrivals, each season's choice of headline, and the
+  report's stars and remarks, which have tests of their own. Keys do the same however quickly they're
+  typed.
+- **The headlines.** The one on the screen goes with the next arrival's variety, whatever is picked.
+  Each of the nine names the one trait that tells its lookalikes apart as the one to trust, and its
+  scrambled trait, if it has one, as the one to turn down.
 - **Styles.** The right traits are dimmed, the pick is lit on the map, and a slot's digit and the note
-  on a changed verdict have the right colors. With any palette, no text is in its background's color.
+  on a changed verdict have the right colors. Every ✓ is green and every ✗ is red, on the help too.
+  With any palette, no text is in its background's color.
 - **That the belt runs,** and waits when it should. So it's only tested that a stray gets its steps.
 - **That playing matters.** In the first and the third year of twenty simulated games, a gate that's
-  left alone gets at most 60% right, one whose mistakes are shelved gets at least 75%, and turning
-  the dials as well adds at least 5 points. One that's tended for a year and then left gets at most 70%.
+  left alone gets at most 60% right, one whose mistakes are shelved gets at least 75%, and setting
+  the dials by each headline as it appears adds at least 5 points. That helps in a season's first 16
+  arrivals too. One that's tended for a year and then left gets at most 70%.
 - **The seasons.** With today's recipes and breeds the drift is at most 3 levels, and a season drifts
   all the way to its fashion.
 

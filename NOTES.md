@@ -16,9 +16,28 @@ None.
 8. The headline is always about the varieties that the next arrival at the gate is one of.
 9. A headline never sends me to the wrong dial. It names the trait to trust, and the one to turn down
    if there is one.
+10. My warnings, and whether I win or lose, follow from the seasons' scores alone, and at each season's
+    end those add up to the two ✓ tallies.
+11. No keys get me more than 12 swaps in a season, not counting those I undid, except with --endless.
+12. Once a game is decided, its tallies, shelf, dials and result never change.
 
 ## Other rules
-- Nobody wins or loses, and play goes on year after year.
+- A season is judged as its 50th arrival passes. Fewer right than its pass mark (35, 40 or 45, by the
+  year) earns a warning, and 48 or more clears one. Holding three loses, even in the last season, and
+  otherwise finishing year 3 wins. With --endless nobody wins or loses, and swaps are free.
+- Each season starts with 12 swaps. A refused swap is free, and undo gives one back only in the season
+  that paid for it. With none left, 1 to 8 say when there will be more, whatever else is wrong with the
+  swap. If the game is sure to end with this season, they say that instead.
+- A pick that isn't on the shelf turns the slots' ✗ counts into what each swap would add to "As set
+  now": green above 0 and red below. That's so even with no swaps left, or once the game is decided.
+- Warnings and swaps are in the title bar, which drops the game's name below 97 columns. The mistakes
+  to spare are above the tallies. Judging a season clears any notice, which could be out of date.
+- Once a game is decided, the title bar stays on its last season, and has the result in place of the
+  swaps. 1 to 8, u and the dials then do nothing, and give no notice.
+- Space, the pace and the help still govern the last puppies' walk home. If none is walking, the
+  closing card comes as soon as the deciding card is put away. It comes only once.
+- a and n work on the closing card and ever after, on the help too. n never picks the seed just played.
+  Both reset all but the pace, so the map's traits too.
 - A misdirected puppy goes home to the kennel, and doesn't ride again.
 - The gap between an arrival and an example is the difference in each trait (0 to 99) times its dial
   (0 to 5), added up. Of two examples with the same gap, the higher on the shelf votes first. So with
@@ -46,6 +65,6 @@ None.
 - On the map, the picked arrival's letter is lit, and a slot's digit is yellow for a muffin and cyan for
   a puppy. Where a verdict would be different now, the note is green if that mends it and red if not.
 - The report gives one star from 70%, two from 80% and three from 90%.
-- The belt waits behind the help and the report, and while the window is too small. If it was
+- The belt waits behind every card, and while the window is too small. If it was
   paused, it stays paused when the help is put away.
 - Alt and a key does what Esc and then that key would, since a terminal sends the two alike.

@@ -94,6 +94,12 @@ pub fn App.change_pace(edit self, notches: Int) {
 // The arrival that the screen explains.
 pub fn App.chosen(self) -> Sorting? { @picked else @game.recent.last() }
 
+// The arrival that the player is weighing up: one that's picked, and isn't on the shelf.
+pub fn App.candidate(self) -> Arrival? {
+  past = try @picked
+  if @game.is_shelved(past.arrival) { none } else { past.arrival }
+}
+
 pub fn App.follow_newest(edit self) { @picked = none }
 
 pub fn App.pick_older(edit self) {

@@ -75,6 +75,13 @@ pub fn show_help(is_paused: Bool) -> Bool {
       Run { text: "✗3", style: look.bad },
       Run { text: " marks an example that voted for 3 recent mistakes." },
     ])
+    ui.styled_text([
+      Run { text: "With a pick, " },
+      Run { text: "+2", style: look.good },
+      Run { text: " or " },
+      Run { text: "-1", style: look.bad },
+      Run { text: ` is how a swap there would change "As set now".` },
+    ])
     ui.text("Don't worry about the puppies. They always find their way home.")
   })
 }

@@ -156,8 +156,17 @@ pub fn Game.turn_dial(edit self, dial: Trait, notches: Int) {
 }
 
 // How many of the recent arrivals the gate would get right if they came again now.
-pub fn Game.rehearse(self) -> Int {
-  @recent.count(past => @gate.judge(past.arrival.traits).bin == bin_for(past.arrival.kind))
+pub fn Game.rehearse(self) -> Int { count_right(@gate, @recent) }
+
+fn count_right(sorter: Gate, sortings: [Sorting]) -> Int {
+  sortings.count(past => sorter.judge(past.arrival.traits).bin == bin_for(past.arrival.kind))
+}
+
+// How many more of them it would get right with this example in this slot.
+pub fn Game.gain_from(self, slot: Slot, example: Arrival) -> Int {
+  var trial = copy @gate
+  trial.shelf[slot] = example
+  count_right(trial, @recent) - @rehearse()
 }
 
 // How many arrivals have passed the gate since this one did, or since the game began.

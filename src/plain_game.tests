@@ -80,6 +80,19 @@ pub fn PlainGame.try_out(self, rider: Arrival) -> Passing {
 pub fn PlainGame.recent(self) -> [Passing] { @history.last_items(20) }
 pub fn PlainGame.chosen(self) -> Passing? { @history.get(@picked_id else @history.size - 1) }
 
+pub fn PlainGame.right_now(self) -> Int {
+  @recent().count(past => not @try_out(past.arrival).is_mistake())
+}
+
+// What shelving the pick here would add to that, if there's a pick and it isn't on the shelf.
+pub fn PlainGame.gain(self, slot: Int) -> Int? {
+  picked = @history[try @picked_id].arrival
+  if @shelf.has(picked) { return none }
+  var swapped = PlainGame { seed: @seed, shelf: @shelf, dials: @dials, history: copy @recent() }
+  swapped.shelf[slot] = picked
+  swapped.right_now() - @right_now()
+}
+
 // It's that of the last season to have had 16 of its arrivals pass the gate.
 pub fn PlainGame.headline(self) -> Text {
   sixteenth =

@@ -113,7 +113,10 @@ fn show_game(state: App, has_spare_rows: Bool) {
 
   ui.row(height: :fill, gap: 1, () => {
     ui.column(width: :fixed(shelf.width), gap: Int(has_spare_rows), () => {
-      ui.canvas(height: :fixed(shelf.height), (edit frame) => shelf.draw(edit frame, state.game))
+      ui.canvas(height: :fixed(shelf.height), (edit frame) => {
+        shelf.draw(edit frame, state.game, state.candidate())
+      })
+
       ui.canvas(height: :fixed(reasons.height), (edit frame) => {
         reasons.draw(edit frame, state.game, state.chosen())
       })

@@ -145,6 +145,11 @@ fn expect_screen(frame: tui.Frame, plain: PlainGame) {
     for row in [1, 3, 4, 5] { expect_dimmed(styled[top + row], shown.dials) }
   }
 
+  for slot, row in styled[9..17] {
+    gain = plain.gain(slot) else continue
+    expect cells_of(row)[46].style.color == [tui.Color.red, :usual, :green][gain.sign() + 1]
+  }
+
   // The map fills the rest, as far as the belt goes.
   width = gate_column + 37 - 50
   expect_map(lines[7..lines.size - 1].map(line => columns_of(line, 50, 50 + width)), width, plain)
@@ -211,7 +216,11 @@ fn expect_shelf(rows: [Text], plain: PlainGame) {
     since = plain.history.count(past => past.arrival.id > example.id)
     age = if since < 10_000 { "{since}" } else { "10k+" }
     blame = plain.recent().count(past => has_misled(example, past))
-    note = if blame > 0 { " ✗{blame}" } else { "" }
+    note = match plain.gain(slot) {
+      some(gain) => if gain > 0 { " +{gain}" } else { " {gain}" }
+      none => if blame > 0 { " ✗{blame}" } else { "" }
+    }
+
     expect rows[slot + 1] == "{slot + 1} {described(example)} {age}{note}"
   }
 }
@@ -341,9 +350,8 @@ fn expect_map(rows: [Text], width: Int, plain: PlainGame) {
   expect rows[rows.size - 2].words().list() == ["~~", "box", "××", "wrong"]
 
   recent = plain.recent()
-  right_now = recent.count(past => not plain.try_out(past.arrival).is_mistake())
   expect rehearsal
-    == if recent.is_empty() { "" } else { "As set now: {right_now} of {recent.size} right" }
+    == if recent.is_empty() { "" } else { "As set now: {plain.right_now()} of {recent.size} right" }
 }
 
 fn percent_right(passings: [Passing]) -> Int {

@@ -53,20 +53,30 @@ fn age_label(age: Int) -> Text {
   if age < 10_000 { look.right_aligned(age, 4) } else { "10k+" }
 }
 
-fn draw_slot(edit frame: Frame, played: Game, slot: Slot) {
+fn gain_label(gain: Int) -> Run {
+  if gain > 0 { return Run { text: "+{gain}", style: look.good } }
+  if gain < 0 { Run { text: "{gain}", style: look.bad } } else { Run { text: " 0" } }
+}
+
+fn draw_slot(edit frame: Frame, played: Game, slot: Slot, candidate: Arrival?) {
   row = slot + 2
   example = played.gate.shelf[slot]
   frame.put(1, row, "{slot + 1}", look.strong)
   draw_example(edit frame, row, example, played.gate.weights)
   frame.put(note_column - 1, row, age_label(played.age_of(example)), look.muted)
 
+  if candidate is some(newcomer) {
+    return frame.put_row(note_column + 4, row, [gain_label(played.gain_from(slot, newcomer))])
+  }
+
   blame = played.mistakes_swayed_by(example)
   if blame > 0 { frame.put(note_column + 4, row, "✗{blame}", look.bad) }
 }
 
-pub fn draw(edit frame: Frame, played: Game) {
+pub fn draw(edit frame: Frame, played: Game, candidate: Arrival?) {
   look.draw_rule(edit frame, "Shelf")
   frame.put(note_column - 1, 0, " age ", look.plain)
+  if candidate is not none { frame.put(note_column + 4, 0, "gain", look.plain) }
   draw_dials(edit frame, played.gate.weights)
-  for slot in 0..shelf_size { draw_slot(edit frame, played, slot) }
+  for slot in 0..shelf_size { draw_slot(edit frame, played, slot, candidate) }
 }

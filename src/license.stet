@@ -1,0 +1,72 @@
+// The gate's license: each season's score, and the warnings and the outcome that follow from them.
+import ./seasons { season_length }
+
+pub const season_count = 12
+pub const warning_limit = 3
+pub const clearing_score = 48
+
+pub type Score = Int where 0 <= it <= season_length
+pub type Outcome = won | lost
+
+// Seasons are numbered from 0.
+pub fn pass_mark(season: Int) -> Int { [35, 40, 45][season / 4] }
+
+// The rule for warnings, in the owner's own numbers.
+pub spec fn warnings_due(scores: [Score]) -> Int {
+  score = scores.last() else return 0
+  held = warnings_due(scores[..scores.size - 1])
+  if score < mark_due(scores.size) { return held + 1 }
+  if score >= 48 and held > 0 { held - 1 } else { held }
+}
+
+// Here the first season is the 1st.
+pub spec fn mark_due(nth: Int) -> Int {
+  if nth <= 4 { 35 } else if nth <= 8 { 40 } else { 45 }
+}
+
+fn warnings_after(scores: [Score]) -> Int {
+  claim result == warnings_due(scores)
+
+  var held = 0
+  for season, score in scores {
+    invariant held == warnings_due(scores[..season])
+
+    if score < pass_mark(season) {
+      held += 1
+    } else if score >= clearing_score and held > 0 {
+      held -= 1
+    }
+  }
+
+  held
+}
+
+// The warnings and the outcome aren't stored, so nothing but the scores can bear on them.
+pub type License { pub readonly scores: List<Score> = [] }
+  // A game lasts three years at most.
+  claim @scores.size <= 12
+
+pub fn License.new() -> License { License {} }
+
+pub fn License.warnings(self) -> Int { warnings_after(@scores) }
+
+// It's 1 if this season earned a warning, -1 if it cleared one, and otherwise 0.
+pub fn License.warning_change(self, season: Int) -> Int {
+  warnings_after(@scores[..season + 1]) - warnings_after(@scores[..season])
+}
+
+// It's none until the game is decided.
+pub fn License.outcome(self) -> Outcome? {
+  claim (result == :lost) == (warnings_due(@scores) >= 3)
+  claim (result == :won) == (warnings_due(@scores) < 3 and @scores.size == 12)
+
+  if @warnings() >= warning_limit { return :lost }
+  if @scores.size == season_count { :won } else { none }
+}
+
+pub fn License.judge_season(edit self, score: Score) {
+  require @outcome() is none
+  claim @scores == old @scores + [score]
+
+  @scores.push(score)
+}

@@ -4,7 +4,9 @@ import ./belt { Sorting }
 import ./confusion { Axes }
 import ./game { Game }
 import ./gate { Gate, Slot }
+import ./license { License }
 import ./report { Report, year_length }
+import ./seasons { season_length }
 
 pub table Pace | step_time: Duration {
   gentle       | 400ms
@@ -15,10 +17,11 @@ pub table Pace | step_time: Duration {
 
 pub data Swap { slot: Slot, removed: Arrival }
 
-pub type Card = help | report(Report)
+pub type Card = help | season | report(Report)
 
 pub type App {
   pub readonly game: Game,
+  pub readonly license: License?,  // An endless game has none.
   this_year: Report = Report {},
   pub card: Card? = :help,
   pub readonly pace: Pace = :steady,
@@ -54,10 +57,23 @@ pub type App {
     if @picked is some(past) { @picked == old @picked or @game.recent.has(past) }
   }
 
-pub fn App.new(seed: Int) -> App { App { game: Game.new(seed) } }
+pub fn App.new(seed: Int, is_endless: Bool = false) -> App {
+  App { game: Game.new(seed), license: if is_endless { none } else { License.new() } }
+}
 
+pub fn App.is_decided(self) -> Bool { @license is some(held) and held.outcome() is not none }
+
+// Once the game is decided, only the strays move.
 pub fn App.step(edit self) {
-  claim game.has_run_one_step(old @game, @game)
+  claim if (old self).is_decided() {
+    @game.seed == old @game.seed
+      and @game.phase == old @game.phase
+      and @game.belt.riders == old @game.belt.riders
+      and @game.belt.tallies == old @game.belt.tallies
+      and @game.recent == old @game.recent
+  } else {
+    game.has_run_one_step(old @game, @game)
+  }
 
   // Every stray is a step nearer or is home, and the puppy that's greeted is one that set off.
   claim every stray in old @game.belt.strays {
@@ -72,13 +88,26 @@ pub fn App.step(edit self) {
 
   claim @picked == old @picked
 
+  if @is_decided() {
+    for puppy in @game.walk_strays() { @last_home = puppy }
+    return
+  }
+
   for puppy in @game.step() { @last_home = puppy }
   if @game.phase == 0 and @game.recent.last() is some(sorted) { @score(sorted) }
 }
 
 fn App.score(edit self, sorted: Sorting) {
   @this_year.add(sorted)
-  if @game.belt.tallies.total() % year_length == 0 {
+  counts = @game.belt.tallies
+  if counts.total() % season_length == 0 and edit @license is some(held) {
+    held.judge_season(counts.right() - held.scores.sum())
+    @card = :season
+    @notice.clear()
+  }
+
+  // The report takes the place of winter's card.
+  if counts.total() % year_length == 0 {
     next_year = Report { year: @this_year.year + 1 }
     @card = :report(replace(edit @this_year, next_year))
   }

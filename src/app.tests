@@ -2,8 +2,8 @@ fn App.skip_arrivals(edit self, count: Int) {
   for _ in 0..count * game.spacing { @step() }
 }
 
-fn app_after(arrivals: Int) -> App {
-  var state = App.new(1)
+fn app_after(arrivals: Int, is_endless: Bool = false) -> App {
+  var state = App.new(1, is_endless)
   state.skip_arrivals(arrivals)
   state
 }
@@ -74,7 +74,7 @@ test "a swap that's refused says why, and leaves the last one to undo" {
 }
 
 test "each year's report agrees with the tallies, season by season" {
-  var state = App { ..App.new(1), card: none }, counted = 0
+  var state = App { ..App.new(1, is_endless: true), card: none }, counted = 0
   for year in 1..=2 {
     var by_season = List<Int>()
     for _ in 0..4 {
@@ -103,7 +103,7 @@ test "picking a mistake passes over one that has just been shelved" {
 }
 
 test "the shelf and the dials stay as the player left them, year after year" {
-  var state = app_after(5)
+  var state = app_after(5, is_endless: each(false, true))
   state.swap_into(2)
   state.turn_dial(:spots, 1)
   left = state.game.gate

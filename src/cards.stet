@@ -2,16 +2,17 @@
 import extra/term_ui as ui
 import extra/tui { Run }
 import ./fashions { Season }
+import ./license { License, pass_mark, warning_limit }
 import ./report { Report }
 import ./screen/look
+import ./seasons { season_length }
 
 const width = 74
 const bar_width = 40
 
 // Returns true when the player puts the card away. Enter has no other use, so a key that was meant
 // for the game can't dismiss a card that has just appeared.
-fn card(title: Str, is_paused: Bool, contents: fn()) -> Bool {
-  enter_help = if is_paused { "back to the paused belt" } else { "run the belt" }
+fn card(title: Str, enter_help: Str, contents: fn()) -> Bool {
   var is_dismissed = false
   ui.dialog("card", title, width: :fixed(width), () => {
     contents()
@@ -24,8 +25,32 @@ fn card(title: Str, is_paused: Bool, contents: fn()) -> Bool {
   is_dismissed
 }
 
-pub fn show_report(year: Report, seed: Int, is_paused: Bool) -> Bool {
-  card("The inspector's report for year {year.year}", is_paused, () => {
+pub fn show_season(held: License, enter_help: Str) -> Bool {
+  card("The end of {seasons.title_of(held.scores.size - 1)}", enter_help, () => judgment(held))
+}
+
+// How the latest season was judged, and what comes next.
+fn judgment(held: License) {
+  season = held.scores.size - 1
+  score = "{held.scores[season]} of {season_length} right in {seasons.season_named(season)}"
+  ui.label("")
+  ui.text("The gate got {score}. The pass mark was {pass_mark(season)}.")
+  match held.warning_change(season) {
+    1 => ui.text("That earns a warning.", style: look.bad)
+    -1 => ui.text("That clears a warning!", style: look.good)
+    else => ui.text("That's a pass, with no warning earned.", style: look.good)
+  }
+
+  ui.text(
+    "You hold {held.warnings().with_noun("warning", "warnings")}, and {warning_limit} lose the license."
+  )
+  if held.outcome() is none {
+    ui.text("The pass mark for {seasons.title_of(season + 1)} is {pass_mark(season + 1)}.")
+  }
+}
+
+pub fn show_report(year: Report, seed: Int, held: License?, enter_help: Str) -> Bool {
+  card("The inspector's report for year {year.year}", enter_help, () => {
     ui.label("")
     for index, season in Season.all { score_line(season.name, year.season_percent(index)) }
     ui.label("")
@@ -33,6 +58,7 @@ pub fn show_report(year: Report, seed: Int, is_paused: Bool) -> Bool {
     ui.label("")
     ui.text("Left alone, the gate would have got {year.untended_percent(seed)}% right.")
     ui.text(report.remark(year.year_percent()), style: look.strong)
+    if held is some(judged) { judgment(judged) }
   })
 }
 
@@ -58,8 +84,8 @@ const keys = [
   ("Space + -", "pause the belt, speed it up or slow it down"),
 ]
 
-pub fn show_help(is_paused: Bool) -> Bool {
-  card("Muffin or Puppy", is_paused, () => {
+pub fn show_help(enter_help: Str) -> Bool {
+  card("Muffin or Puppy", enter_help, () => {
     ui.text(introduction)
     ui.label("")
     for (key, meaning) in keys {

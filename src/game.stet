@@ -116,6 +116,9 @@ pub fn Game.step(edit self) -> List<Arrival> {
   home
 }
 
+// Moves only the strays, and returns the puppies that have just come home.
+pub fn Game.walk_strays(edit self) -> List<Arrival> { @belt.walk_strays() }
+
 pub fn Game.is_shelved(self, example: Arrival) -> Bool {
   @gate.shelf.any(kept => kept.id == example.id)
 }

@@ -59,7 +59,7 @@ test "picking an older arrival doesn't bring back an older headline" {
 }
 
 test "winter's headline stays across the end of the year" {
-  var player = Player.new()
+  var player = Player.new(is_endless: true)
   player.skip_arrivals(200)
   expect player.screen().contains("report for year 1")
   for passed in [200, 215] {
@@ -72,7 +72,7 @@ test "winter's headline stays across the end of the year" {
 
 test "the headline is that of the only fashion with the next arrival's variety" (seed: Int) {
   set_time_limit(120s)
-  var player = Player.new(seed: seed)
+  var player = Player.new(seed: seed, is_endless: true)
   for passed in 0..270 {
     shown = player.headline_at(passed)
     next = player.state.game.belt.riders[0]

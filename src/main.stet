@@ -1,4 +1,4 @@
-// muffin-or-puppy [--seed N]
+// muffin-or-puppy [--seed N] [--endless]
 //
 // Plays the game on the terminal until the player quits.
 import cli
@@ -12,7 +12,8 @@ import ./view
 
 // Keep a sorting gate honest while the muffins and puppies on its belt slowly change.
 data Options {
-  seed: Int?,  // play the same seasons and arrivals again
+  seed: Int?,     // play the same seasons and arrivals again
+  endless: Bool,  // play on year after year, with free swaps and nothing to win or lose
 }
 
 Options is cli.Cli { seed as "--seed N" }
@@ -41,13 +42,13 @@ fn run_on_screen(edit app: App) -> ui.Ending {
 
 fn farewell(played: Game) -> Text {
   counts = played.belt.tallies
-  right = counts.muffins_in_basket + counts.puppies_in_box
+  right = counts.right()
   "The gate got {right} of {counts.total()} right. For the same belt again, add --seed {played.seed}"
 }
 
 fn main() -> u8 {
   options = cli.read<Options>("muffin-or-puppy") catch e { return cli.report(e) }
-  var app = App.new(options.seed else Random.below(seed_count))
+  var app = App.new(options.seed else Random.below(seed_count), options.endless)
   ending = run_on_screen(edit app) catch e {
     return io.report(1, "muffin-or-puppy: can't use the terminal: {e}")
   }

@@ -103,3 +103,13 @@ test "keys do the same however quickly they're typed" (choices: List<u8>) {
   keys = choices.first_items(8).map(choice => still_keys[choice % still_keys.size])
   expect screen_after(keys, each(0ms, 20ms)) == screen_after(keys, 200ms)
 }
+
+test "a card stops the belt after a season, unless the game is endless" {
+  run_as_written()
+  is_endless = each(false, true)
+  Env.arguments = if is_endless { ["--seed", "1", "--endless"] } else { ["--seed", "1"] }
+  Stdin.after(1s, "\r++")
+  Stdin.after(22s, "q")
+  expect main() == 0
+  expect Stdout.out.contains(" of {if is_endless { 52 } else { 50 }} right. For the same belt")
+}

@@ -44,8 +44,9 @@ pub fn Passing.mark(self) -> Text {
 pub data PlainGame {
   seed: Int,
   shelf: List<Arrival>,
+  is_endless: Bool = false,
   dials: List<Int> = [2, 2, 2, 2],
-  steps: Int = 0,
+  steps: Int = 0,               // These go on being counted after the belt has stopped for good.
   history: List<Passing> = [],  // every arrival so far, so an id is an index
   picked_id: Int? = none,
   shelf_before_swap: List<Arrival>? = none,
@@ -53,9 +54,30 @@ pub data PlainGame {
   up: Int = 3,
 }
 
-pub fn PlainGame.new(seed: Int) -> PlainGame {
-  PlainGame { seed, shelf: copy seasons.opening_shelf(seed)[..] }
+pub fn PlainGame.new(seed: Int, is_endless: Bool = false) -> PlainGame {
+  PlainGame { seed, shelf: copy seasons.opening_shelf(seed)[..], is_endless }
 }
+
+// A season's score and its mark, and the warnings that were held before and after it.
+pub data Judged { score: Int, mark: Int, before: Int, after: Int }
+
+pub const marks = [35, 35, 35, 35, 40, 40, 40, 40, 45, 45, 45, 45]
+
+pub fn PlainGame.judged(self) -> List<Judged> {
+  var found = List<Judged>()
+  if @is_endless { return found }
+  for season in 0..@history.size / 50 {
+    score = @history[50 * season..50 * (season + 1)].count(past => not past.is_mistake())
+    before = found.last()?.after else 0
+    after = max(before + Int(score < marks[season]) - Int(score >= 48), 0)
+    found.push(Judged { score, mark: marks[season], before, after })
+  }
+
+  found
+}
+
+pub fn PlainGame.warnings(self) -> Int { @judged().last()?.after else 0 }
+pub fn PlainGame.is_over(self) -> Bool { @warnings() == 3 or @judged().size == 12 }
 
 // The whole shelf, from the most alike to the least.
 pub fn PlainGame.ranking(self, traits: Traits) -> List<Vote> {
@@ -105,7 +127,9 @@ pub fn PlainGame.make(edit self, move: Move) {
   match move {
     :run(steps) => {
       @steps += steps
-      for id in @history.size..@steps / 8 { @history.push(@try_out(seasons.arrival_at(@seed, id))) }
+      while @history.size < @steps / 8 and not @is_over() {
+        @history.push(@try_out(seasons.arrival_at(@seed, @history.size)))
+      }
     }
     :pick_older => if @chosen() is some(current) {
       id = current.arrival.id

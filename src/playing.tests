@@ -11,8 +11,8 @@ pub const right = "\x1b[C"
 pub data Player { state: App, session: ui.Session }
 
 // The player has already put the opening help away.
-pub fn Player.new(size: (Int, Int) = (80, 24), seed: Int = 1) -> Player {
-  var player = Player { state: App.new(seed), session: ui.Session.new(size) }
+pub fn Player.new(size: (Int, Int) = (80, 24), seed: Int = 1, is_endless: Bool = false) -> Player {
+  var player = Player { state: App.new(seed, is_endless), session: ui.Session.new(size) }
   player.state.card = none
   _ = player.screen()
   player
@@ -36,9 +36,13 @@ pub fn Player.wait(edit self, time: Duration) {
   }
 }
 
-// This runs the belt without the view, which is much quicker than waiting.
+// This runs the belt without the view, which is much quicker than waiting. It puts away any
+// season's card that it runs past.
 pub fn Player.skip_arrivals(edit self, count: Int) {
-  for _ in 0..count * game.spacing { @state.step() }
+  for _ in 0..count * game.spacing {
+    if @state.card is some(:season) { @state.card = none }
+    @state.step()
+  }
 }
 
 pub fn Player.sorted_count(self) -> Int { @state.game.belt.tallies.total() }

@@ -16,6 +16,7 @@ type Progress = Int where 0 <= it <= drift_length
 pub fn season_of(id: Int) -> Int { id / season_length }
 pub fn season_named(number: Int) -> Season { Season.all[number % 4] }
 pub fn year_of(number: Int) -> Int { number / 4 + 1 }
+pub fn title_of(number: Int) -> Text { "{season_named(number)} of year {year_of(number)}" }
 
 // Arrivals take the even streams of random numbers, and seasons take the odd ones.
 pub fn fashion_of(seed: Int, number: Int) -> Fashion {

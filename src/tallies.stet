@@ -29,6 +29,9 @@ pub fn Tallies.total(self) -> Int {
   @muffins_in_basket + @muffins_in_box + @puppies_in_basket + @puppies_in_box
 }
 
+// The two ✓ tallies together.
+pub fn Tallies.right(self) -> Int { @muffins_in_basket + @puppies_in_box }
+
 pub fn Tallies.add(edit self, kind: Kind, bin: Bin) {
   match (kind, bin) {
     (:muffin, :basket) => @muffins_in_basket += 1

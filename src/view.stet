@@ -66,10 +66,18 @@ pub fn show(edit state: App) {
 
 // Returns true when the player puts the card away.
 fn show_card(card: app.Card, state: App) -> Bool {
+  enter_help = enter_help_for(state.is_decided(), state.is_paused)
   match card {
-    :help => cards.show_help(state.is_paused)
-    :report(year) => cards.show_report(year, state.game.seed, state.is_paused)
+    :help => cards.show_help(enter_help)
+    :season => cards.show_season(state.license else panic("only a license is judged"), enter_help)
+    :report(year) => cards.show_report(year, state.game.seed, state.license, enter_help)
   }
+}
+
+table enter_help_for(is_decided: Bool, is_paused: Bool) -> Str {
+  true  | _     => "go on"
+  false | true  => "back to the paused belt"
+  false | false => "run the belt"
 }
 
 // The keys that turn a dial up and down.
@@ -134,7 +142,7 @@ fn show_game(state: App, has_spare_rows: Bool) {
 
 fn title_bar(state: App) {
   played = state.game
-  season = "{seasons.season_named(played.season())} of year {seasons.year_of(played.season())}"
+  season = seasons.title_of(played.season())
   tenths = 10 * (played.belt.tallies.total() % seasons.season_length) / seasons.season_length
   ui.row(gap: 2, padding: (1, 0), style: tui.Style { reverse: true }, () => {
     ui.label("MUFFIN OR PUPPY", style: look.strong)

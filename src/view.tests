@@ -27,6 +27,7 @@ test "+ and - change the pace, as far as each end" {
 test "the screen shows each tally in its own place" {
   var player = Player.new()
   player.skip_arrivals(150)
+  player.press("\r")
   counts = player.state.game.belt.tallies
   expect player.words_from("basket/") == "{counts.muffins_in_basket} ✓ {counts.puppies_in_basket} ✗"
   expect player.words_from("box__|") == "{counts.muffins_in_box} ✗ {counts.puppies_in_box} ✓"
@@ -177,7 +178,7 @@ test "an example that swayed the gate is still shown after it's swapped out" {
 }
 
 test "no keys break the tallies, or put an example on the shelf twice" (choices: List<u8>) {
-  var player = Player.new(), arrivals = 0
+  var player = Player.new(is_endless: true), arrivals = 0
   for choice in choices.first_items(60) {
     events = player.session.active_events()
     if choice % 4 == 3 {
@@ -223,7 +224,7 @@ test "the map turns red as the shelf goes stale" {
 }
 
 test "the year's report holds the belt until Enter, whatever else is pressed" {
-  var player = Player.new()
+  var player = Player.new(is_endless: true)
   player.skip_arrivals(199)
   player.wait(2s)
   before = player.state.game.gate
@@ -234,6 +235,38 @@ test "the year's report holds the belt until Enter, whatever else is pressed" {
   player.press("\r")
   player.wait(2s)
   expect player.screen().contains("spring of year 2") and player.sorted_count() == 201
+}
+
+test "a season's card holds the belt until Enter, whatever else is pressed" {
+  var player = Player.new()
+  player.skip_arrivals(49)
+  player.wait(2s)
+  before = player.state.game
+  player.press("1r m")
+  player.wait(2s)
+  expect player.words_from("The gate got")
+    .starts_with("38 of 50 right in spring. The pass mark was 35.")
+  expect player.screen().contains("no warning") and player.state.game == before
+  player.press("\r")
+  player.wait(2s)
+  expect player.sorted_count() == 51
+}
+
+test "an endless game has reports, but no season's cards and no end" {
+  var player = Player.new(is_endless: true)
+  for passed in 1..=602 {
+    player.skip_arrivals(1)
+    expect (player.state.card is not none) == (passed % 200 == 0)
+    if passed % 200 == 0 {
+      screen = player.screen()
+      expect screen.contains("report for year {passed / 200}") and not screen.contains("warning")
+      player.press("\r")
+    }
+  }
+
+  expect player.words_from("basket/") == "142 ✓ 123 ✗"
+    and player.words_from("box__|") == "139 ✗ 198 ✓"
+  expect player.runs_after("")
 }
 
 test "the game opens on its help, all of which fits, and ? brings it back" {
@@ -258,16 +291,17 @@ test "the help doesn't offer to run a belt that will stay paused" {
   expect player.screen().contains("PAUSED") and player.sorted_count() == 0
 }
 
-type Interruption = space | help | enter | end_of_year
+type Interruption = space | help | enter | next_card
 
 test "the belt runs just when the screen says that it will" (interruptions: List<Interruption>) {
-  var player = Player.new()
+  var player = Player.new(is_endless: each(false, true))
   for interruption in interruptions.first_items(12) {
     match interruption {
       :space => player.press(" ")
       :help => player.press("?")
       :enter => player.press("\r")
-      :end_of_year => while player.state.card is none and not player.state.is_paused {
+      :next_card => while player.state.card is none and not player.state.is_paused {
+        if player.state.is_decided() { break }
         player.state.step()
       }
     }
@@ -277,7 +311,7 @@ test "the belt runs just when the screen says that it will" (interruptions: List
       expect not player.runs_after("")
       expect player.runs_after("\r") == screen.contains("enter run the belt")
     } else {
-      expect player.runs_after("") != screen.contains("PAUSED")
+      expect player.runs_after("") != (screen.contains("PAUSED") or player.state.is_decided())
     }
   }
 }
@@ -375,7 +409,7 @@ test "a ✓ is green and a ✗ is red wherever they're drawn, cards and all" (se
 
 test "a very old example isn't shown as younger than it is" {
   set_time_limit(120s)
-  var player = Player.new()
+  var player = Player.new(is_endless: true)
   player.skip_arrivals(112_060)
   player.press("\r")
   expect player.words_from("1 m Vanilla").contains(" 10k+ ✗5 ")

@@ -12,22 +12,22 @@ import ./seasons
 type Moves = List<Move> where it.size <= 20
 
 test "the screen agrees with the plain game, whatever is played" (seed: Int, moves: Moves) {
-  _ = play(seed, (80, 24), moves)
+  _ = play(seed, (80, 24), moves, is_endless: each(false, true))
 }
 
-// Generated games are short. These go on into their third year, with a well-used shelf.
+// Generated games are short. These go on until they're lost, or into their third year.
 test "the screen agrees with the plain game through a long game" {
   set_time_limit(120s)
   (seed, size) = each((1, (80, 24)), (2, (101, 29)), (3, (140, 40)))
   var rng = random.new(seed)
   moves = List.filled_by(200, _ => random_move(edit rng))
   expect moves.sum(move => if move is :run(steps) { Int(steps) } else { 0 }) > 2 * 200 * 8
-  _ = play(seed, size, moves)
+  _ = play(seed, size, moves, is_endless: each(false, true))
 }
 
 test "every number on the screen is still right as it gains digits" {
   set_time_limit(120s)
-  var player = Player.new(), plain = PlainGame.new(1)
+  var player = Player.new(is_endless: true), plain = PlainGame.new(1, is_endless: true)
   for count in [9, 10, 99, 100, 999, 1000, 9999, 10_000, 99_999, 100_000] {
     while plain.history.size < count {
       player.skip_arrivals(1)
@@ -81,17 +81,18 @@ fn random_move(edit rng: random.Rng) -> Move {
 }
 
 // Returns the last screen.
-fn play(seed: Int, size: (Int, Int), moves: [Move]) -> Text {
-  var player = Player.new(size, seed), plain = PlainGame.new(seed)
+fn play(seed: Int, size: (Int, Int), moves: [Move], is_endless: Bool = false) -> Text {
+  var player = Player.new(size, seed, is_endless), plain = PlainGame.new(seed, is_endless)
   expect_screen(player.frame(), plain)
   for move in moves {
     make(edit player, move)
-    years_before = plain.history.size / 200
+    (years_before, judged_before) = (plain.history.size / 200, plain.judged().size)
     plain.make(move)
-    if plain.history.size / 200 > years_before {
-      expect_report(player.screen(), plain)
-      player.press("\r")
-    }
+    has_report = plain.history.size / 200 > years_before
+    has_judgment = plain.judged().size > judged_before
+    if has_report { expect_report(player.screen(), plain) }
+    if has_judgment { expect_judgment(player.screen(), plain) }
+    if has_report or has_judgment { player.press("\r") }
 
     expect_screen(player.frame(), plain)
   }
@@ -311,8 +312,9 @@ fn peeking(head: Str) -> Kind? {
 
 // The next few riders are the ones that will reach the gate, and each is drawn by its traits.
 fn expect_riders(rows: [Str], gate_column: Int, plain: PlainGame) {
+  steps = if plain.is_over() { 0 } else { plain.steps }
   for place in 1..5 {
-    column = gate_column - 6 - 8 * place + plain.steps % 8
+    column = gate_column - 6 - 8 * place + steps % 8
     coming = seasons.arrival_at(plain.seed, plain.history.size + place)
     [roundness, warmth, spots, wiggle] = coming.traits
 
@@ -323,14 +325,15 @@ fn expect_riders(rows: [Str], gate_column: Int, plain: PlainGame) {
     expect rows.map(row => columns_of(row, column, column + 5)) == picture
 
     // The wiggle goes from side to side.
-    side = if plain.steps % 2 == 0 { column - 1 } else { column + 5 }
+    side = if steps % 2 == 0 { column - 1 } else { column + 5 }
     expect (columns_of(rows[2], side, side + 1) == "~") == (wiggle >= 50)
   }
 }
 
 // The walk home takes as long as three arrivals do.
 fn expect_lane(lane: Str, plain: PlainGame) {
-  walking = count_of(plain.history.last_items(3), :puppy, :muffin)
+  lately = plain.recent().filter(past => past.arrival.id >= plain.steps / 8 - 3)
+  walking = count_of(lately, :puppy, :muffin)
   home = count_of(plain.history, :puppy, :muffin) - walking
   expect lane.count("U^.^U") == walking
   expect lane.contains(if home == 0 { "⌂ kennel" } else { " is home safe ({home})" })
@@ -378,4 +381,24 @@ fn expect_score(screen: Str, title: Str, percent: Int) {
   filled = 40 * percent / 100
   bar = "█".repeat(filled) + "░".repeat(40 - filled)
   expect screen.contains("{title}  {bar} {"{percent}".pad_start(3)}%  {report.stars(percent)}")
+}
+
+fn expect_judgment(screen: Str, plain: PlainGame) {
+  judged = plain.judged()
+  last = judged[judged.size - 1]
+  names = ["spring", "summer", "autumn", "winter"]
+  name = names[(judged.size - 1) % 4]
+  expect screen.contains("The end of {name} of year {judged.size / 4 + 1}") == (name != "winter")
+  expect screen.contains("got {last.score} of 50 right in {name}. The pass mark was {last.mark}.")
+  expect screen.contains("earns a warning") == (last.after > last.before)
+  expect screen.contains("clears a warning") == (last.after < last.before)
+  expect screen.contains("no warning") == (last.after == last.before)
+  expect screen.contains("You hold {last.after} warning")
+  if plain.is_over() {
+    expect not screen.contains("The pass mark for") and screen.contains("enter go on")
+  } else {
+    next = "{names[judged.size % 4]} of year {judged.size / 4 + 1}"
+    expect screen.contains("The pass mark for {next} is {plain_game.marks[judged.size]}.")
+    expect screen.contains("enter run the belt")
+  }
 }

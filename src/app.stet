@@ -15,7 +15,7 @@ pub table Pace | step_time: Duration {
   zoomies      | 50ms
 }
 
-pub data Swap { slot: Slot, removed: Arrival }
+pub data Swap { slot: Slot, removed: Arrival, season: Int }
 
 pub type Card = help | season | report(Report)
 
@@ -63,6 +63,9 @@ pub fn App.new(seed: Int, is_endless: Bool = false) -> App {
 
 pub fn App.is_decided(self) -> Bool { @license is some(held) and held.outcome() is not none }
 
+// It's none in an endless game, where swaps are free.
+pub fn App.swaps_left(self) -> Int? { @license?.swaps_left }
+
 // Once the game is decided, only the strays move.
 pub fn App.step(edit self) {
   claim if (old self).is_decided() {
@@ -101,7 +104,7 @@ fn App.score(edit self, sorted: Sorting) {
   @this_year.add(sorted)
   counts = @game.belt.tallies
   if counts.total() % season_length == 0 and edit @license is some(held) {
-    held.judge_season(counts.right() - held.scores.sum())
+    held.judge_season(held.score_so_far(counts))
     @card = :season
     @notice.clear()
   }
@@ -161,21 +164,35 @@ spec fn is_swap(before: Gate, after: Gate, slot: Slot, example: Arrival) -> Bool
 // Puts the chosen arrival in this slot, and goes back to following the belt.
 pub fn App.swap_into(edit self, slot: Slot) {
   // It goes in as what it really is, and the gate that undo would bring back is the one before.
-  claim if (old self).chosen() is some(past) and not (old @game).is_shelved(past.arrival) {
+  claim if (old self).swaps_left() != 0
+      and (old self).chosen() is some(past)
+      and not (old @game).is_shelved(past.arrival) {
     is_swap(old @game.gate, @game.gate, slot, past.arrival)
-      and @last_swap == Swap { slot, removed: (old @game).gate.shelf[slot] }
+      and @last_swap == Swap { slot, removed: (old @game).gate.shelf[slot], season: @game.season() }
   } else {
     @game.gate == old @game.gate and @last_swap == old @last_swap
   }
+
+  if @license is some(held) and held.swaps_left == 0 { return @tell(no_swaps_notice(held, @game)) }
 
   chosen = @chosen() else return @tell("Wait for an arrival to pass the gate, and then shelve it.")
   name = chosen.arrival.variety
   removed =
     @game.shelve(slot, chosen.arrival) else return @tell("That {name} is already on the shelf.")
 
-  @last_swap = Swap { slot, removed }
+  if edit @license is some(held) { held.spend_swap() }
+  @last_swap = Swap { slot, removed, season: @game.season() }
   @picked = none
   @tell("Slot {slot + 1}: {name} takes the place of {removed.variety}. Press u to undo.")
+}
+
+fn no_swaps_notice(held: License, played: Game) -> Text {
+  if held.is_last_season(played.belt.tallies) {
+    return "No swaps left, and there won't be more: this is the last season."
+  }
+
+  next = seasons.season_named(played.season() + 1)
+  "No swaps left. You get {license.swaps_per_season} more when {next} begins."
 }
 
 pub fn App.undo_swap(edit self) {
@@ -188,6 +205,7 @@ pub fn App.undo_swap(edit self) {
 
   last = @last_swap.take() else return @tell("There's no swap to undo.")
   _ = @game.shelve(last.slot, last.removed) else panic("the shelf hasn't changed since that swap")
+  if last.season == @game.season() and edit @license is some(held) { held.refund_swap() }
   @tell("Slot {last.slot + 1}: {last.removed.variety} is back.")
 }
 

@@ -1,11 +1,15 @@
 // The gate's license: each season's score, and the warnings and the outcome that follow from them.
+// It also rations the swaps.
 import ./seasons { season_length }
+import ./tallies { Tallies }
 
 pub const season_count = 12
 pub const warning_limit = 3
 pub const clearing_score = 48
+pub const swaps_per_season = 12
 
 pub type Score = Int where 0 <= it <= season_length
+pub type SwapCount = Int where 0 <= it <= swaps_per_season
 pub type Outcome = won | lost
 
 // Seasons are numbered from 0.
@@ -42,7 +46,10 @@ fn warnings_after(scores: [Score]) -> Int {
 }
 
 // The warnings and the outcome aren't stored, so nothing but the scores can bear on them.
-pub type License { pub readonly scores: List<Score> = [] }
+pub type License {
+  pub readonly scores: List<Score> = [],
+  pub readonly swaps_left: SwapCount = swaps_per_season,
+}
   // A game lasts three years at most.
   claim @scores.size <= 12
 
@@ -66,7 +73,26 @@ pub fn License.outcome(self) -> Outcome? {
 
 pub fn License.judge_season(edit self, score: Score) {
   require @outcome() is none
-  claim @scores == old @scores + [score]
+  claim @scores == old @scores + [score] and @swaps_left == 12
 
   @scores.push(score)
+  @swaps_left = swaps_per_season
+}
+
+pub fn License.spend_swap(edit self) { @swaps_left -= 1 }
+pub fn License.refund_swap(edit self) { @swaps_left += 1 }
+
+// How many the season that's being played has got right so far.
+pub fn License.score_so_far(self, counts: Tallies) -> Int { counts.right() - @scores.sum() }
+
+// How many more mistakes it can make and still pass. Below 0, its mark is already missed.
+pub fn License.mistakes_to_spare(self, counts: Tallies) -> Int {
+  to_come = season_length - counts.total() % season_length
+  @score_so_far(counts) + to_come - pass_mark(@scores.size)
+}
+
+// Whether the game is sure to end with this season.
+pub fn License.is_last_season(self, counts: Tallies) -> Bool {
+  @scores.size == season_count - 1
+    or (@warnings() == warning_limit - 1 and @mistakes_to_spare(counts) < 0)
 }

@@ -50,7 +50,8 @@ pub data PlainGame {
   history: List<Passing> = [],  // every arrival so far, so an id is an index
   picked_id: Int? = none,
   shelf_before_swap: List<Arrival>? = none,
-  across: Int = 0,  // The indexes of the traits on the map.
+  swap_seasons: List<Int> = [],  // the season of every swap that hasn't been undone
+  across: Int = 0,               // The indexes of the traits on the map.
   up: Int = 3,
 }
 
@@ -78,6 +79,14 @@ pub fn PlainGame.judged(self) -> List<Judged> {
 
 pub fn PlainGame.warnings(self) -> Int { @judged().last()?.after else 0 }
 pub fn PlainGame.is_over(self) -> Bool { @warnings() == 3 or @judged().size == 12 }
+
+pub fn PlainGame.swaps_left(self) -> Int? {
+  if @is_endless {
+    none
+  } else {
+    12 - @swap_seasons.count(season => season == @history.size / 50)
+  }
+}
 
 // The whole shelf, from the most alike to the least.
 pub fn PlainGame.ranking(self, traits: Traits) -> List<Vote> {
@@ -148,11 +157,16 @@ pub fn PlainGame.make(edit self, move: Move) {
     }
     :follow_newest => @picked_id = none
     :shelve(slot) => if @chosen() is some(past) and not @shelf.has(past.arrival) {
+      if @swaps_left() == 0 { return }
+      @swap_seasons.push(@history.size / 50)
       @shelf_before_swap = @shelf
       @shelf[slot] = past.arrival
       @picked_id = none
     }
-    :undo => if @shelf_before_swap.take() is some(before) { @shelf = before }
+    :undo => if @shelf_before_swap.take() is some(before) {
+      @shelf = before
+      _ = @swap_seasons.pop()
+    }
     :turn_up(dial) => @dials[Int(dial)] = min(@dials[Int(dial)] + 1, 5)
     :turn_down(dial) => @dials[Int(dial)] = max(@dials[Int(dial)] - 1, 0)
     :next_across => @across = (@across + if (@across + 1) % 4 == @up { 2 } else { 1 }) % 4

@@ -95,6 +95,7 @@ fn play(seed: Int, size: (Int, Int), moves: [Move], is_endless: Bool = false) ->
     if has_report or has_judgment { player.press("\r") }
 
     expect_screen(player.frame(), plain)
+    expect player.state.swaps_left() == plain.swaps_left()
   }
 
   player.screen()

@@ -66,6 +66,11 @@ pub fn App.is_decided(self) -> Bool { @license is some(held) and held.outcome() 
 // It's none in an endless game, where swaps are free.
 pub fn App.swaps_left(self) -> Int? { @license?.swaps_left }
 
+// It's none unless a season is being played for the license.
+pub fn App.mistakes_to_spare(self) -> Int? {
+  if @is_decided() { none } else { @license?.mistakes_to_spare(@game.belt.tallies) }
+}
+
 // Once the game is decided, only the strays move.
 pub fn App.step(edit self) {
   claim if (old self).is_decided() {

@@ -19,7 +19,7 @@ test "q quits, and the terminal is put back" {
   Stdin.after(1s, "\r")
   Stdin.after(7s, "q")
   expect main() == 0 and Terminal.mode is :normal
-  expect Stdout.out.contains("MUFFIN OR PUPPY")
+  expect Stdout.out.contains("12 swaps left")
   expect Stdout.out.ends_with("The gate got 3 of 3 right. For the same belt again, add --seed -7\n")
 }
 

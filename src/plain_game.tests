@@ -88,6 +88,12 @@ pub fn PlainGame.swaps_left(self) -> Int? {
   }
 }
 
+pub fn PlainGame.mistakes_to_spare(self) -> Int? {
+  if @is_endless or @is_over() { return none }
+  mistakes = @history.last_items(@history.size % 50).count(past => past.is_mistake())
+  50 - marks[@history.size / 50] - mistakes
+}
+
 // The whole shelf, from the most alike to the least.
 pub fn PlainGame.ranking(self, traits: Traits) -> List<Vote> {
   var votes = List<Vote>()

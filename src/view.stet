@@ -5,6 +5,7 @@ import ./app { App }
 import ./arrival { Trait }
 import ./cards
 import ./gate
+import ./license { License }
 import ./screen/conveyor
 import ./screen/look
 import ./screen/map
@@ -17,6 +18,9 @@ const min_rows = 24
 
 // Beyond this, the belt would be longer than its line of riders.
 const max_columns = 124
+
+// In a narrower window, the game's name gives way to the warnings and the swaps.
+const columns_for_name = 97
 
 const notice_time = 3s
 const key_reminder = "←→ pick  m mistake  1-8 shelve  rwsg/RWSG dials  Space pause  ? help  q quit"
@@ -44,7 +48,9 @@ pub fn show(edit state: App) {
     }
 
     ui.row(height: :fill, () => {
-      ui.column(width: :fixed(min(columns, max_columns)), () => show_game(state, rows > min_rows))
+      ui.column(width: :fixed(min(columns, max_columns)), () => {
+        show_game(state, columns, rows > min_rows)
+      })
     })
 
     if state.card is some(card) {
@@ -112,11 +118,11 @@ fn handle_keys(edit state: App) {
   if ui.is_pressed(:char('-')) { state.change_pace(-1) }
 }
 
-fn show_game(state: App, has_spare_rows: Bool) {
-  title_bar(state)
+fn show_game(state: App, columns: Int, has_spare_rows: Bool) {
+  title_bar(state, columns)
   ui.label(" {state.game.fashion().headline}", style: tui.Style { italic: true })
   ui.canvas(height: :fixed(conveyor.height), (edit frame) => {
-    conveyor.draw(edit frame, state.game, state.last_home)
+    conveyor.draw(edit frame, state.game, state.last_home, state.mistakes_to_spare())
   })
 
   ui.row(height: :fill, gap: 1, () => {
@@ -140,18 +146,36 @@ fn show_game(state: App, has_spare_rows: Bool) {
   }
 }
 
-fn title_bar(state: App) {
+fn title_bar(state: App, columns: Int) {
   played = state.game
-  season = seasons.title_of(played.season())
-  tenths = 10 * (played.belt.tallies.total() % seasons.season_length) / seasons.season_length
   ui.row(gap: 2, padding: (1, 0), style: tui.Style { reverse: true }, () => {
-    ui.label("MUFFIN OR PUPPY", style: look.strong)
-    ui.label("{season} {"▪".repeat(tenths)}{"·".repeat(10 - tenths)}")
-    ui.label(if state.is_paused { "PAUSED" } else { state.pace.name })
-    ui.spacer()
+    if state.license is none or columns >= columns_for_name {
+      ui.label("MUFFIN OR PUPPY", style: look.strong)
+    }
+
+    ui.label(season_label(state))
+    ui.label(if state.is_paused { "PAUSED" } else { state.pace.name }, width: :fill)
+    if state.license is some(held) { ui.label(license_label(held), style: look.strong) }
     if not played.recent.is_empty() {
       right = played.recent.count(past => past.is_right())
       ui.label("honesty {100 * right / played.recent.size}%", style: look.strong)
     }
   })
+}
+
+// A decided game stays at the end of its last season.
+fn season_label(state: App) -> Text {
+  played = state.game
+  if state.is_decided() {
+    return "{seasons.title_of(played.season() - 1)} {"▪".repeat(10)}"
+  }
+
+  tenths = 10 * (played.belt.tallies.total() % seasons.season_length) / seasons.season_length
+  "{seasons.title_of(played.season())} {"▪".repeat(tenths)}{"·".repeat(10 - tenths)}"
+}
+
+fn license_label(held: License) -> Text {
+  warnings = held.warnings().with_noun("warning", "warnings")
+  if held.outcome() is some(outcome) { return "{warnings}  license {outcome}" }
+  "{warnings}  {Int(held.swaps_left).with_noun("swap", "swaps")} left"
 }

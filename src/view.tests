@@ -414,3 +414,31 @@ test "a very old example isn't shown as younger than it is" {
   player.press("\r")
   expect player.words_from("1 m Vanilla").contains(" 10k+ ✗5 ")
 }
+
+test "the mistakes to spare run down, and a missed mark earns its warning at the season's end" {
+  var player = Player.new()
+  for (passed, spare) in [
+    (0, "15 mistakes to spare"),
+    (22, "14 mistakes to spare"),
+    (94, " 0 mistakes to spare"),
+    (95, "pass mark missed"),
+  ] {
+    player.skip_arrivals(passed - player.sorted_count())
+    expect player.screen().contains(spare) and player.screen().contains("0 warnings  12 swaps left")
+  }
+
+  player.skip_arrivals(5)
+  player.press("\r")
+  expect player.screen().contains("1 warning ") and player.screen().contains("15 mistakes to spare")
+}
+
+test "the fullest title bar fits any window, and a notice hides nothing about the license" {
+  var player = Player.new((each(80..=100), 24))
+  player.skip_arrivals(1)
+  player.press("++u")
+  expect player.words_from("spring")
+    == "of year 1 ·········· zoomies 0 warnings 12 swaps left honesty 100%"
+  screen = player.screen()
+  expect screen.contains("There's no swap to undo.") and screen.contains("15 mistakes to spare")
+  expect not screen.contains("…")
+}

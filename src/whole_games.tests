@@ -95,7 +95,6 @@ fn play(seed: Int, size: (Int, Int), moves: [Move], is_endless: Bool = false) ->
     if has_report or has_judgment { player.press("\r") }
 
     expect_screen(player.frame(), plain)
-    expect player.state.swaps_left() == plain.swaps_left()
   }
 
   player.screen()
@@ -123,6 +122,7 @@ fn expect_screen(frame: tui.Frame, plain: PlainGame) {
   expect_title(lines[0], lines[1], plain)
 
   gate_column = lines[3].char_list().find('╔') else panic("there's no gate:\n{screen}")
+  expect_license(lines, frame.columns, plain)
   expect_lane(lines[2], plain)
   expect_riders(lines[3..6], gate_column, plain)
   expect_bins(
@@ -263,10 +263,10 @@ fn expect_reasons(rows: [Text], plain: PlainGame) {
 }
 
 fn expect_title(title: Str, headline: Str, plain: PlainGame) {
-  season = plain.history.size / 50
+  season = plain.history.size / 50 - Int(plain.is_over())
   name = ["spring", "summer", "autumn", "winter"][season % 4]
   expect title.contains(" {name} of year {season / 4 + 1} ")
-  expect title.count("▪") == plain.history.size % 50 / 5
+  expect title.count("▪") == if plain.is_over() { 10 } else { plain.history.size % 50 / 5 }
   expect headline.trim() == plain.headline()
 
   recent = plain.recent()
@@ -276,6 +276,28 @@ fn expect_title(title: Str, headline: Str, plain: PlainGame) {
   } else {
     expect honesty == "{percent_right(recent)}%"
   }
+}
+
+fn expect_license(lines: [Str], columns: Int, plain: PlainGame) {
+  title = lines[0]
+  expect title.contains("MUFFIN OR PUPPY") == (plain.is_endless or columns >= 97)
+  if plain.swaps_left() is some(swaps) {
+    expect title.contains(" {plain.warnings()} warning")
+    expect title.contains(" {swaps} swap") != plain.is_over()
+    expect title.contains("license lost") == (plain.warnings() == 3)
+    expect title.contains("license won") == (plain.is_over() and plain.warnings() < 3)
+  } else {
+    expect not title.contains("warning") and not title.contains("swap")
+  }
+
+  // These head the columns of tallies, under any count of mistakes to spare.
+  expect lines[if plain.mistakes_to_spare() is none { 2 } else { 3 }].ends_with("muffins   puppies")
+  spare = plain.mistakes_to_spare() else return
+  expect lines[2].ends_with(match spare {
+    1 => " 1 mistake to spare"
+    0..=15 => " {spare} mistakes to spare"
+    else => " pass mark missed"
+  })
 }
 
 fn count_of(passings: [Passing], kind: Kind, taken_for: Kind) -> Int {
@@ -338,9 +360,6 @@ fn expect_lane(lane: Str, plain: PlainGame) {
   home = count_of(plain.history, :puppy, :muffin) - walking
   expect lane.count("U^.^U") == walking
   expect lane.contains(if home == 0 { "⌂ kennel" } else { " is home safe ({home})" })
-
-  // These head the columns of tallies.
-  expect lane.ends_with("muffins   puppies")
 }
 
 fn expect_map(rows: [Text], width: Int, plain: PlainGame) {

@@ -110,13 +110,26 @@ fn draw_lane(edit frame: Frame, played: Game, last_home: Arrival?, basket_column
   }
 }
 
-pub fn draw(edit frame: Frame, played: Game, last_home: Arrival?) {
+fn draw_spare(edit frame: Frame, spare: Int) {
+  text = if spare < 0 {
+    "pass mark missed"
+  } else {
+    "{spare.with_noun("mistake", "mistakes")} to spare"
+  }
+
+  frame.put(frame.columns - 1 - text.size, 0, text, if spare > 0 { look.strong } else { look.bad })
+}
+
+pub fn draw(edit frame: Frame, played: Game, last_home: Arrival?, mistakes_to_spare: Int?) {
   gate_column = frame.columns - end_width
   bin_column = gate_column + 8
   draw_riders(edit frame, played, gate_column)
   draw_gate(edit frame, played, gate_column)
   for bin in Bin.all { draw_bin(edit frame, played, bin, bin_column) }
-  frame.put(bin_column + 11, 0, "muffins", look.kind_style(:muffin))
-  frame.put(bin_column + 21, 0, "puppies", look.kind_style(:puppy))
+  if mistakes_to_spare is some(spare) { draw_spare(edit frame, spare) }
+
+  heading_row = if mistakes_to_spare is none { 0 } else { 1 }
+  frame.put(bin_column + 11, heading_row, "muffins", look.kind_style(:muffin))
+  frame.put(bin_column + 21, heading_row, "puppies", look.kind_style(:puppy))
   draw_lane(edit frame, played, last_home, bin_column)
 }

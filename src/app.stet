@@ -17,13 +17,14 @@ pub table Pace | step_time: Duration {
 
 pub data Swap { slot: Slot, removed: Arrival, season: Int }
 
-pub type Card = help | season | report(Report)
+pub type Card = help | season | report(Report) | closing
 
 pub type App {
   pub readonly game: Game,
   pub readonly license: License?,  // An endless game has none.
   this_year: Report = Report {},
   pub card: Card? = :help,
+  pub readonly has_closed: Bool = false,  // Whether the closing card has come.
   pub readonly pace: Pace = :steady,
   pub is_paused: Bool = false,
   pub readonly last_home: Arrival? = none,
@@ -98,7 +99,7 @@ pub fn App.step(edit self) {
 
   if @is_decided() {
     for puppy in @game.walk_strays() { @last_home = puppy }
-    return
+    return @close_if_all_home()
   }
 
   for puppy in @game.step() { @last_home = puppy }
@@ -121,7 +122,21 @@ fn App.score(edit self, sorted: Sorting) {
   }
 }
 
-pub fn App.turn_dial(edit self, dial: Trait, notches: Int) { @game.turn_dial(dial, notches) }
+pub fn App.put_card_away(edit self) {
+  @card = none
+  @close_if_all_home()
+}
+
+fn App.close_if_all_home(edit self) {
+  if @is_decided() and @game.belt.strays.is_empty() and @card is none and not @has_closed {
+    @card = :closing
+    @has_closed = true
+  }
+}
+
+pub fn App.turn_dial(edit self, dial: Trait, notches: Int) {
+  if not @is_decided() { @game.turn_dial(dial, notches) }
+}
 
 // The pace stops at the slowest and at the fastest.
 pub fn App.change_pace(edit self, notches: Int) {
@@ -169,7 +184,8 @@ spec fn is_swap(before: Gate, after: Gate, slot: Slot, example: Arrival) -> Bool
 // Puts the chosen arrival in this slot, and goes back to following the belt.
 pub fn App.swap_into(edit self, slot: Slot) {
   // It goes in as what it really is, and the gate that undo would bring back is the one before.
-  claim if (old self).swaps_left() != 0
+  claim if not (old self).is_decided()
+      and (old self).swaps_left() != 0
       and (old self).chosen() is some(past)
       and not (old @game).is_shelved(past.arrival) {
     is_swap(old @game.gate, @game.gate, slot, past.arrival)
@@ -178,6 +194,7 @@ pub fn App.swap_into(edit self, slot: Slot) {
     @game.gate == old @game.gate and @last_swap == old @last_swap
   }
 
+  if @is_decided() { return }
   if @license is some(held) and held.swaps_left == 0 { return @tell(no_swaps_notice(held, @game)) }
 
   chosen = @chosen() else return @tell("Wait for an arrival to pass the gate, and then shelve it.")
@@ -202,12 +219,13 @@ fn no_swaps_notice(held: License, played: Game) -> Text {
 
 pub fn App.undo_swap(edit self) {
   claim never panics
-  claim if old @last_swap is some(last) {
+  claim if not (old self).is_decided() and old @last_swap is some(last) {
     is_swap(old @game.gate, @game.gate, last.slot, last.removed)
   } else {
     @game.gate == old @game.gate
   }
 
+  if @is_decided() { return }
   last = @last_swap.take() else return @tell("There's no swap to undo.")
   _ = @game.shelve(last.slot, last.removed) else panic("the shelf hasn't changed since that swap")
   if last.season == @game.season() and edit @license is some(held) { held.refund_swap() }

@@ -2,8 +2,10 @@
 import extra/term_ui as ui
 import extra/tui { Run }
 import ./fashions { Season }
+import ./game { Game }
 import ./license { License, pass_mark, warning_limit }
 import ./report { Report }
+import ./screen/closing
 import ./screen/look
 import ./seasons { season_length }
 
@@ -66,6 +68,11 @@ fn score_line(title: Str, percent: Int) {
   filled = percent * bar_width / 100
   bar = "█".repeat(filled) + "░".repeat(bar_width - filled)
   ui.label("{title.pad_start(9)}  {bar} {look.right_aligned(percent, 3)}%  {report.stars(percent)}")
+}
+
+pub fn show_closing(held: License, played: Game) -> Bool {
+  title = if held.outcome() == :won { "You won!" } else { "You lost" }
+  card(title, "look back", () => closing.show(held, played))
 }
 
 const introduction = "A bakery and a kennel share one belt. Muffins belong in the basket, and "

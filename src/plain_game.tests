@@ -117,6 +117,15 @@ pub fn PlainGame.try_out(self, rider: Arrival) -> Passing {
 pub fn PlainGame.recent(self) -> [Passing] { @history.last_items(20) }
 pub fn PlainGame.chosen(self) -> Passing? { @history.get(@picked_id else @history.size - 1) }
 
+// The walk home takes as long as three arrivals do.
+pub fn PlainGame.walking_count(self) -> Int {
+  @recent().count(past => {
+    past.arrival.kind == :puppy and past.is_mistake() and past.arrival.id >= @steps / 8 - 3
+  })
+}
+
+pub fn PlainGame.has_closed(self) -> Bool { @is_over() and @walking_count() == 0 }
+
 pub fn PlainGame.right_now(self) -> Int {
   @recent().count(past => not @try_out(past.arrival).is_mistake())
 }
@@ -138,6 +147,8 @@ pub fn PlainGame.headline(self) -> Text {
 }
 
 pub fn PlainGame.make(edit self, move: Move) {
+  if move is :shelve(_) | :undo | :turn_up(_) | :turn_down(_) and @is_over() { return }
+
   recent_ids = @recent().map(past => past.arrival.id)
   match move {
     :run(steps) => {

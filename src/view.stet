@@ -24,6 +24,8 @@ const columns_for_name = 97
 
 const notice_time = 3s
 const key_reminder = "←→ pick  m mistake  1-8 shelve  rwsg/RWSG dials  Space pause  ? help  q quit"
+const walking_reminder = "The game ends once every puppy is home.  Space pause  ? help  q quit"
+const closed_reminder = "←→ pick  m mistake  xy map  ? help  q quit"
 
 // This runs again after every key or timer, so it changes the state only inside a handler.
 pub fn show(edit state: App) {
@@ -54,7 +56,7 @@ pub fn show(edit state: App) {
     })
 
     if state.card is some(card) {
-      if show_card(card, state) { state.card = none }
+      if show_card(card, state) { state.put_card_away() }
       return
     }
 
@@ -77,6 +79,7 @@ fn show_card(card: app.Card, state: App) -> Bool {
     :help => cards.show_help(enter_help)
     :season => cards.show_season(state.license else panic("only a license is judged"), enter_help)
     :report(year) => cards.show_report(year, state.game.seed, state.license, enter_help)
+    :closing => cards.show_closing(state.license else panic("only a license ends"), state.game)
   }
 }
 
@@ -140,10 +143,15 @@ fn show_game(state: App, columns: Int, has_spare_rows: Bool) {
   })
 
   if state.notice.is_empty() {
-    ui.label(" {key_reminder}", style: look.muted)
+    ui.label(" {reminder_for(state)}", style: look.muted)
   } else {
     ui.label(" {state.notice}", style: look.strong)
   }
+}
+
+fn reminder_for(state: App) -> Str {
+  if state.has_closed { return closed_reminder }
+  if state.is_decided() { walking_reminder } else { key_reminder }
 }
 
 fn title_bar(state: App, columns: Int) {

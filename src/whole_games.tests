@@ -87,12 +87,17 @@ fn play(seed: Int, size: (Int, Int), moves: [Move], is_endless: Bool = false) ->
   for move in moves {
     make(edit player, move)
     (years_before, judged_before) = (plain.history.size / 200, plain.judged().size)
+    had_closed = plain.has_closed()
     plain.make(move)
     has_report = plain.history.size / 200 > years_before
     has_judgment = plain.judged().size > judged_before
     if has_report { expect_report(player.screen(), plain) }
     if has_judgment { expect_judgment(player.screen(), plain) }
     if has_report or has_judgment { player.press("\r") }
+    if plain.has_closed() and not had_closed {
+      expect_closing(player.frame(), plain)
+      player.press("\r")
+    }
 
     expect_screen(player.frame(), plain)
   }
@@ -353,10 +358,8 @@ fn expect_riders(rows: [Str], gate_column: Int, plain: PlainGame) {
   }
 }
 
-// The walk home takes as long as three arrivals do.
 fn expect_lane(lane: Str, plain: PlainGame) {
-  lately = plain.recent().filter(past => past.arrival.id >= plain.steps / 8 - 3)
-  walking = count_of(lately, :puppy, :muffin)
+  walking = plain.walking_count()
   home = count_of(plain.history, :puppy, :muffin) - walking
   expect lane.count("U^.^U") == walking
   expect lane.contains(if home == 0 { "⌂ kennel" } else { " is home safe ({home})" })
@@ -421,4 +424,28 @@ fn expect_judgment(screen: Str, plain: PlainGame) {
     expect screen.contains("The pass mark for {next} is {plain_game.marks[judged.size]}.")
     expect screen.contains("enter run the belt")
   }
+}
+
+fn expect_closing(frame: tui.Frame, plain: PlainGame) {
+  words = frame.text().words().list().join(" ")
+  expect words.contains("You lost") == (plain.warnings() == 3)
+  expect words.contains("You won!") == (plain.warnings() < 3)
+  judged = plain.judged()
+  for index, year in judged.chunks(4).list() {
+    cells = year.map(season => {
+      "{season.score}{[" cleared", "", " warning"][season.after - season.before + 1]}"
+    })
+
+    expect words.contains("│ year {index + 1} {year[0].mark} {cells.join(" ")} │")
+  }
+
+  all = plain.history
+  expect words.contains(
+    "│ basket {count_of(all, :muffin, :muffin)} ✓ {count_of(all, :puppy, :muffin)} ✗"
+  )
+  expect words.contains(
+    "│ box {count_of(all, :muffin, :puppy)} ✗ {count_of(all, :puppy, :puppy)} ✓"
+  )
+  expect words.contains("This was seed {plain.seed}.")
+  expect_tick_colors(frame)
 }

@@ -1,0 +1,76 @@
+// Plays games to their end, and beyond.
+import ./playing { Player, left }
+
+// Nobody has tended this gate, and the report that loses the game is showing.
+fn neglected(seed: Int) -> Player {
+  var player = Player.new(seed: seed)
+  player.skip_arrivals(200)
+  expect player.shows("report for year 1") and player.shows("You hold 3 warnings")
+  player
+}
+
+// Whether these words are on the screen, however they're spaced.
+fn Player.shows(edit self, words: Str) -> Bool {
+  @screen().words().list().join(" ").contains(words)
+}
+
+test "a neglected gate loses its license after a year" {
+  var player = neglected(1)
+  player.press("\r")
+  player.wait(6s)
+  expect player.shows("You lost") and player.shows("This was seed 1.")
+  expect player.shows("year 1 35 38 33 warning 24 warning 26 warning")
+  expect player.shows("basket 52 ✓ 25 ✗") and player.shows("box 54 ✗ 69 ✓")
+}
+
+test "the riders stand still, and the closing card waits for the last puppy" {
+  var player = neglected(2)
+  player.wait(6s)
+  player.press("\r")
+  stopped = player.state.game
+  expect stopped.belt.strays.map(stray => "{stray.puppy.variety} {stray.puppy.id + 1}")
+    == ["Samoyed 199"]
+  riders = player.screen().lines()[3..7].join("\n")
+  for _ in 0..16 {
+    expect player.state.card is none and player.screen().lines()[3..7].join("\n") == riders
+    player.wait(220ms)
+  }
+
+  expect player.state.game.belt.home_count == 50 and player.shows("You lost")
+  expect player.shows("year 1 35 41 24 warning 29 warning 20 warning")
+  expect player.shows("basket 55 ✓ 50 ✗") and player.shows("box 36 ✗ 59 ✓")
+}
+
+fn looking_back(seed: Int) -> Player {
+  var player = neglected(seed)
+  player.press("\r")
+  player.wait(6s)
+  player.press("\r")
+  player
+}
+
+test "after the closing card, the player can look back but change nothing" {
+  var player = looking_back(2)
+  ended = player.state
+  player.press(left)
+  expect player.shows("▸ p Samoyed") and player.shows("swayed")
+  player.press("1ur")
+  player.wait(6s)
+  expect player.state.game == ended.game and player.state.license == ended.license
+  player.press("x")
+  expect player.shows("warmth (x)") and player.shows("winter of year 1")
+  player.press("?")
+  expect player.shows("A bakery")
+  player.press("\r")
+  expect player.state.card is none
+}
+
+test "a swap from just before the end can't be undone, even while puppies are walking" {
+  var player = Player.new(seed: 2)
+  player.skip_arrivals(199)
+  player.press("1")
+  player.skip_arrivals(1)
+  decided = player.state.game
+  player.press("\ru2rG")
+  expect player.state.card is none and player.state.game == decided
+}

@@ -64,6 +64,62 @@ test "a voter that has moved to another slot still has a dash" {
   expect play(1, (80, 24), moves).lines()[20].starts_with(" - p Chihuahua")
 }
 
+// A careful player follows each headline, and shelves each mistake over the oldest of its kind.
+fn careful_game(seed: Int) -> (List<Move>, PlainGame) {
+  var plain = PlainGame.new(seed), moves = List<Move>(), waited = 0
+  while not plain.is_over() {
+    tending = careful_moves(plain)
+    if waited == 400 or (waited > 0 and not tending.is_empty()) {
+      moves.push(:run(replace(edit waited, 0)))
+    }
+
+    for move in tending { plain.make(move) }
+    moves.extend(tending)
+    plain.make(:run(8))
+    waited += 8
+  }
+
+  moves.extend([:run(waited), :run(24)])
+  (moves, plain)
+}
+
+fn careful_moves(plain: PlainGame) -> List<Move> {
+  var moves = List<Move>()
+  fashion = seasons.fashion_at(plain.seed, plain.history.size)
+  for index, dial in Trait.all {
+    wanted = if fashion.telling == dial { 5 } else if fashion.wild == dial { 0 } else { 2 }
+    for _ in plain.dials[index]..wanted { moves.push(:turn_up(dial)) }
+    for _ in wanted..plain.dials[index] { moves.push(:turn_down(dial)) }
+  }
+
+  if plain.history.last() is some(last) and last.is_mistake() {
+    slot = plain.shelf.find_min_by(kept => (kept.kind != last.arrival.kind, max(kept.id, -1)))
+    moves.push(:shelve(slot else panic("the shelf is never empty")))
+  }
+
+  moves
+}
+
+test "a careful player can win, or lose in the very last season" {
+  set_time_limit(120s)
+  (seed, scores, ending) = each(
+    (1, [44, 41, 44, 45, 43, 45, 44, 42, 40, 48, 38, 46], "1 warning  license won"),
+    (2, [44, 40, 40, 46, 43, 46, 39, 45, 47, 44, 47, 41], "3 warnings  license lost"),
+    (3, [41, 43, 45, 44, 40, 42, 46, 42, 44, 50, 47, 39], "1 warning  license won"),
+  )
+
+  (moves, plain) = careful_game(seed)
+  expect plain.judged().map(season => season.score) == scores
+  warnings = plain.judged().map(season => "{season.after}").join("")
+  expect warnings == ["000000001011", "000000111223", "000000001001"][seed - 1]
+
+  screen = play(seed, (80, 24), moves)
+  expect screen.contains(ending)
+  if seed == 1 {
+    expect screen.contains("230 ✓      30 ✗") and screen.contains("50 ✗     290 ✓")
+  }
+}
+
 fn random_move(edit rng: random.Rng) -> Move {
   match rng.below(15) {
     0 => :pick_older

@@ -62,6 +62,13 @@ pub fn App.new(seed: Int, is_endless: Bool = false) -> App {
   App { game: Game.new(seed), license: if is_endless { none } else { License.new() } }
 }
 
+// A fresh game that's already running. Only the pace is carried over.
+pub fn App.rematch(self, seed: Int) -> App {
+  proved require @has_closed
+
+  App { ..App.new(seed), card: none, pace: @pace }
+}
+
 pub fn App.is_decided(self) -> Bool { @license is some(held) and held.outcome() is not none }
 
 // It's none in an endless game, where swaps are free.

@@ -12,23 +12,35 @@ import ./seasons { season_length }
 const width = 74
 const bar_width = 40
 
-// Returns true when the player puts the card away. Enter has no other use, so a key that was meant
-// for the game can't dismiss a card that has just appeared.
-fn card(title: Str, enter_help: Str, contents: fn()) -> Bool {
-  var is_dismissed = false
+pub type Rematch = same_seed | new_seed
+pub type Answer = put_away | play(Rematch)
+
+// What a card says that Enter does, and whether it also offers another game.
+pub data Footer { enter_help: Str, offers_rematch: Bool }
+
+pub fn pressed_rematch() -> Rematch? {
+  if ui.is_pressed(:char('a'), help: "same seed again") { return :same_seed }
+  if ui.is_pressed(:char('n'), help: "new seed") { :new_seed } else { none }
+}
+
+// Enter, a and n have no use in play, so a key that was meant for the game can't dismiss a card
+// that has just appeared.
+fn card(title: Str, footer: Footer, contents: fn()) -> Answer? {
+  var answer: Answer? = none
   ui.dialog("card", title, width: :fixed(width), () => {
     contents()
     ui.label("")
-    if ui.is_pressed(:enter, help: enter_help) { is_dismissed = true }
+    if ui.is_pressed(:enter, help: footer.enter_help) { answer = :put_away }
+    if footer.offers_rematch and pressed_rematch() is some(choice) { answer = :play(choice) }
     if ui.is_pressed(:char('q'), help: "quit") { ui.quit() }
     ui.key_help()
   })
 
-  is_dismissed
+  answer
 }
 
-pub fn show_season(held: License, enter_help: Str) -> Bool {
-  card("The end of {seasons.title_of(held.scores.size - 1)}", enter_help, () => judgment(held))
+pub fn show_season(held: License, footer: Footer) -> Answer? {
+  card("The end of {seasons.title_of(held.scores.size - 1)}", footer, () => judgment(held))
 }
 
 // How the latest season was judged, and what comes next.
@@ -51,8 +63,8 @@ fn judgment(held: License) {
   }
 }
 
-pub fn show_report(year: Report, seed: Int, held: License?, enter_help: Str) -> Bool {
-  card("The inspector's report for year {year.year}", enter_help, () => {
+pub fn show_report(year: Report, seed: Int, held: License?, footer: Footer) -> Answer? {
+  card("The inspector's report for year {year.year}", footer, () => {
     ui.label("")
     for index, season in Season.all { score_line(season.name, year.season_percent(index)) }
     ui.label("")
@@ -70,9 +82,9 @@ fn score_line(title: Str, percent: Int) {
   ui.label("{title.pad_start(9)}  {bar} {look.right_aligned(percent, 3)}%  {report.stars(percent)}")
 }
 
-pub fn show_closing(held: License, played: Game) -> Bool {
+pub fn show_closing(held: License, played: Game, footer: Footer) -> Answer? {
   title = if held.outcome() == :won { "You won!" } else { "You lost" }
-  card(title, "look back", () => closing.show(held, played))
+  card(title, footer, () => closing.show(held, played))
 }
 
 const introduction = "A bakery and a kennel share one belt. Muffins belong in the basket, and "
@@ -91,8 +103,8 @@ const keys = [
   ("Space + -", "pause the belt, speed it up or slow it down"),
 ]
 
-pub fn show_help(enter_help: Str) -> Bool {
-  card("Muffin or Puppy", enter_help, () => {
+pub fn show_help(footer: Footer) -> Answer? {
+  card("Muffin or Puppy", footer, () => {
     ui.text(introduction)
     ui.label("")
     for (key, meaning) in keys {

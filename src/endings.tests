@@ -74,3 +74,54 @@ test "a swap from just before the end can't be undone, even while puppies are wa
   player.press("\ru2rG")
   expect player.state.card is none and player.state.game == decided
 }
+
+test "a starts the same seed afresh and running, and keeps only the pace" {
+  var player = Player.new(seed: 2)
+  player.skip_arrivals(199)
+  player.press("1r+x")
+  player.skip_arrivals(1)
+  player.press("\r")
+  player.wait(6s)
+  player.press(each("", "\r", "\r {left}", "\r?"))
+  expect player.shows("a same seed again") and player.shows("n new seed")
+  player.press("a")
+
+  var fresh = Player.new(seed: 2)
+  fresh.press("+")
+  expect player.state == fresh.state and player.screen() == fresh.screen()
+  player.wait(1s)
+  expect player.sorted_count() == 1
+}
+
+test "n starts a random seed, and never the one that was just played" {
+  (drawn, seed) = each((77, 77), (2, 999_999))
+  var player = looking_back(2)
+  Random.below.answer_next(drawn)
+  player.press(each("n", "?n"))
+  expect player.state == Player.new(seed: seed).state
+}
+
+fn Player.expect_no_rematch(edit self) {
+  before = @state
+  expect not @shows("seed again")
+  @press("an")
+  expect @state == before
+}
+
+test "a and n do nothing before the closing card, in a first game or a second" {
+  var player = Player.new(seed: 2)
+  for _ in 0..2 {
+    for count in [27, 23, 150] {  // Then comes play, a season's card, and the deciding report.
+      player.skip_arrivals(count)
+      player.expect_no_rematch()
+    }
+
+    for key in ["\r", "?", "\r"] {  // The Samoyed is still walking.
+      player.press(key)
+      player.expect_no_rematch()
+    }
+
+    player.wait(6s)
+    player.press("a")
+  }
+}

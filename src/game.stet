@@ -12,6 +12,9 @@ pub const rider_count = 12
 // How many of the latest arrivals the player can look back at and shelve.
 pub const recent_count = 20
 
+// A seed that's picked at random is short enough to pass on to a friend.
+pub const seed_count = 1_000_000
+
 const opening_weight = 2
 
 pub type Phase = Int where 0 <= it < spacing

@@ -18,9 +18,6 @@ data Options {
 
 Options is cli.Cli { seed as "--seed N" }
 
-// A seed that's picked at random is short enough to pass on to a friend.
-const seed_count = 1_000_000
-
 // How long the program has to finish after a signal such as SIGTERM.
 const time_to_stop = 5s
 
@@ -48,7 +45,7 @@ fn farewell(played: Game) -> Text {
 
 fn main() -> u8 {
   options = cli.read<Options>("muffin-or-puppy") catch e { return cli.report(e) }
-  var app = App.new(options.seed else Random.below(seed_count), options.endless)
+  var app = App.new(options.seed else Random.below(game.seed_count), options.endless)
   ending = run_on_screen(edit app) catch e {
     return io.report(1, "muffin-or-puppy: can't use the terminal: {e}")
   }

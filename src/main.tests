@@ -113,3 +113,15 @@ test "a card stops the belt after a season, unless the game is endless" {
   expect main() == 0
   expect Stdout.out.contains(" of {if is_endless { 52 } else { 50 }} right. For the same belt")
 }
+
+test "the farewell is about the latest game" {
+  set_time_limit(120s)
+  run_as_written()
+  (key, score) = each(("\r", "121 of 200"), ("a", "2 of 2"), ("n", " of 2"))
+  Env.arguments = ["--seed", "1"]
+  for season in 0..5 { Stdin.after(1s + 21s * season, "\r++") }
+  Stdin.after(90s, key)
+  Stdin.after(91s, "q")
+  expect main() == 0 and Stdout.out.contains("{score} right. For the same belt again")
+  expect Stdout.out.ends_with("add --seed 1\n") == (key != "n")
+}

@@ -4,6 +4,7 @@ import extra/tui
 import ./app { App }
 import ./arrival { Trait }
 import ./cards
+import ./game
 import ./gate
 import ./license { License }
 import ./screen/conveyor
@@ -25,10 +26,15 @@ const columns_for_name = 97
 const notice_time = 3s
 const key_reminder = "←→ pick  m mistake  1-8 shelve  rwsg/RWSG dials  Space pause  ? help  q quit"
 const walking_reminder = "The game ends once every puppy is home.  Space pause  ? help  q quit"
-const closed_reminder = "←→ pick  m mistake  xy map  ? help  q quit"
+const closed_reminder = "←→ pick  m mistake  xy map  a same seed again  n new seed  ? help  q quit"
 
 // This runs again after every key or timer, so it changes the state only inside a handler.
 pub fn show(edit state: App) {
+  if play(edit state) is some(choice) { state = state.rematch(seed_for(choice, state.game.seed)) }
+}
+
+// Shows and runs one game. Returns the rematch that the player has asked for, if any.
+fn play(edit state: App) -> cards.Rematch? {
   // Only their own keys change the shelf and the dials. No timer, card or other key does.
   claim if state.game.gate.shelf != old state.game.gate.shelf {
     any ui.is_pressed(key) returned is_down { is_down and key is :char('1'..='8' | 'u') }
@@ -43,6 +49,7 @@ pub fn show(edit state: App) {
   // Unless it runs the belt, it leaves the riders, the tallies and the strays alone.
   claim state.game.belt == old state.game.belt or App.step called
 
+  var rematch: cards.Rematch? = none
   ui.with_size((columns, rows) => {
     if columns < min_columns or rows < min_rows {
       ui.text("The belt is waiting for a window of {min_columns} by {min_rows}. Press q to quit.")
@@ -56,11 +63,17 @@ pub fn show(edit state: App) {
     })
 
     if state.card is some(card) {
-      if show_card(card, state) { state.put_card_away() }
+      match show_card(card, state) {
+        some(:put_away) => state.put_card_away()
+        some(:play(choice)) => rematch = choice
+        none => {}
+      }
+
       return
     }
 
     handle_keys(edit state)
+    if state.has_closed { rematch = cards.pressed_rematch() }
     if not state.is_paused and ui.every("step", state.pace.step_time) { state.step() }
 
     // Each notice has a timer of its own, so it gets its full time even if it repeats the last.
@@ -70,23 +83,32 @@ pub fn show(edit state: App) {
   })
 
   if ui.is_pressed(:char('q')) { ui.quit() }
+  rematch
 }
 
-// Returns true when the player puts the card away.
-fn show_card(card: app.Card, state: App) -> Bool {
-  enter_help = enter_help_for(state.is_decided(), state.is_paused)
+fn show_card(card: app.Card, state: App) -> cards.Answer? {
+  footer = cards.Footer { enter_help: enter_help_for(state), offers_rematch: state.has_closed }
   match card {
-    :help => cards.show_help(enter_help)
-    :season => cards.show_season(state.license else panic("only a license is judged"), enter_help)
-    :report(year) => cards.show_report(year, state.game.seed, state.license, enter_help)
-    :closing => cards.show_closing(state.license else panic("only a license ends"), state.game)
+    :help => cards.show_help(footer)
+    :season => cards.show_season(state.license else panic("only a license is judged"), footer)
+    :report(year) => cards.show_report(year, state.game.seed, state.license, footer)
+    :closing =>
+      cards.show_closing(state.license else panic("only a license ends"), state.game, footer)
   }
 }
 
-table enter_help_for(is_decided: Bool, is_paused: Bool) -> Str {
-  true  | _     => "go on"
-  false | true  => "back to the paused belt"
-  false | false => "run the belt"
+fn enter_help_for(state: App) -> Str {
+  if state.has_closed { return "look back" }
+  if state.is_decided() { return "go on" }
+  if state.is_paused { "back to the paused belt" } else { "run the belt" }
+}
+
+fn seed_for(choice: cards.Rematch, last_seed: Int) -> Int {
+  if choice == :same_seed { return last_seed }
+
+  // The draw leaves out the highest seed, which stands in for the one that was just played.
+  drawn = Random.below(game.seed_count - 1)
+  if drawn == last_seed { game.seed_count - 1 } else { drawn }
 }
 
 // The keys that turn a dial up and down.

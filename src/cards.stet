@@ -89,8 +89,12 @@ pub fn show_closing(held: License, played: Game, footer: Footer) -> Answer? {
 
 const introduction = "A bakery and a kennel share one belt. Muffins belong in the basket, and "
   + "puppies in the box. The gate copies the majority of the three examples on its shelf that are "
-  + "most like each arrival. But recipes and breeds drift, so keep its shelf fresh. It takes two "
+  + "most like each arrival. But recipes and breeds drift, so keep it fresh. It takes two "
   + "examples to win a vote."
+
+const goal = "Keep the gate's license for 3 years to win. Of a season's 50 arrivals, get 35 right "
+  + "in year 1, 40 in year 2 and 45 in year 3, or you earn a warning. 48 clears one. Hold 3 and "
+  + "you lose. You get 12 swaps a season, and unused ones lapse. Dials are free."
 
 const keys = [
   ("← →", "pick a recent arrival, and see what swayed the gate"),
@@ -103,9 +107,10 @@ const keys = [
   ("Space + -", "pause the belt, speed it up or slow it down"),
 ]
 
-pub fn show_help(footer: Footer) -> Answer? {
+pub fn show_help(has_license: Bool, footer: Footer) -> Answer? {
   card("Muffin or Puppy", footer, () => {
     ui.text(introduction)
+    if has_license { ui.text(goal, style: look.strong) }
     ui.label("")
     for (key, meaning) in keys {
       ui.row(gap: 2, () => {
@@ -114,7 +119,7 @@ pub fn show_help(footer: Footer) -> Answer? {
       })
     }
 
-    ui.label("")
+    if not has_license { ui.label("") }  // The goal leaves no room for this at 24 rows.
     ui.styled_text([
       Run { text: "On the shelf, " },
       Run { text: "✗3", style: look.bad },

@@ -89,7 +89,7 @@ fn play(edit state: App) -> cards.Rematch? {
 fn show_card(card: app.Card, state: App) -> cards.Answer? {
   footer = cards.Footer { enter_help: enter_help_for(state), offers_rematch: state.has_closed }
   match card {
-    :help => cards.show_help(footer)
+    :help => cards.show_help(state.license is not none, footer)
     :season => cards.show_season(state.license else panic("only a license is judged"), footer)
     :report(year) => cards.show_report(year, state.game.seed, state.license, footer)
     :closing =>

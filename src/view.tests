@@ -282,6 +282,20 @@ test "the game opens on its help, all of which fits, and ? brings it back" {
   expect player.session.has_quit()
 }
 
+test "the help explains the slots' numbers, and the goal and the swaps unless it's endless" {
+  is_endless = each(false, true)
+  var player = Player.new(is_endless: is_endless)
+  player.press("?")
+  screen = player.screen()
+  for words in ["A bakery", "+2 or -1", "find their way home", "enter run the belt", "╭", "╰"] {
+    expect screen.contains(words)
+  }
+
+  for words in ["license", "to win.", "warning", "12 swaps a"] {
+    expect screen.contains(words) != is_endless
+  }
+}
+
 test "the help doesn't offer to run a belt that will stay paused" {
   var player = Player.new()
   player.press(" ?")

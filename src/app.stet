@@ -7,6 +7,7 @@ import ./gate { Gate, Slot }
 import ./license { License }
 import ./report { Report, year_length }
 import ./seasons { season_length }
+import ./tallies { Tallies }
 
 pub table Pace | step_time: Duration {
   gentle       | 400ms
@@ -58,6 +59,41 @@ pub type App {
     if @picked is some(past) { @picked == old @picked or @game.recent.has(past) }
   }
 
+  // Each season is judged once, as its 50th arrival passes. The scores then add up to the ✓
+  // tallies.
+  claim if @license is some(held) { is_scored(held, @game.belt.tallies) }
+
+  // No key touches the scores.
+  claim every method except [step] { @license?.scores == (old @license)?.scores }
+
+  // A swap that undo would give back has been paid for.
+  claim if @last_swap is some(last) and @license is some(held) {
+    last.season < @game.season() or (last.season == @game.season() and held.swaps_left < 12)
+  }
+
+  claim every method except [step, swap_into, undo_swap] { @license == old @license }
+
+  // Once a game is decided, its tallies, shelf, dials and result never change.
+  claim every method {
+    if old @license is some(held) and held.outcome() is not none {
+      @game.belt.tallies == old @game.belt.tallies
+        and @game.gate == old @game.gate
+        and @license == old @license
+    }
+  }
+
+  // No game closes before it's decided, or with a puppy still out.
+  claim if @has_closed {
+    @license is some(held) and held.outcome() is not none and @game.belt.strays.is_empty()
+  }
+
+  claim every method { @has_closed or not old @has_closed }
+
+spec fn is_scored(held: License, counts: Tallies) -> Bool {
+  unjudged = counts.muffins_in_basket + counts.puppies_in_box - held.scores.sum()
+  held.scores.size == counts.total() / 50 and 0 <= unjudged <= counts.total() % 50
+}
+
 pub fn App.new(seed: Int, is_endless: Bool = false) -> App {
   App { game: Game.new(seed), license: if is_endless { none } else { License.new() } }
 }
@@ -104,17 +140,24 @@ pub fn App.step(edit self) {
 
   claim @picked == old @picked
 
+  // Only a new season brings swaps or a score, and it leaves the earlier scores alone.
+  claim if old @license is some(before) and @game.season() != (old @game).season() {
+    @license is some(held)
+      and held.swaps_left == 12
+      and held.scores[..before.scores.size] == before.scores
+  } else {
+    @license == old @license
+  }
+
   if @is_decided() {
     for puppy in @game.walk_strays() { @last_home = puppy }
     return @close_if_all_home()
   }
 
   for puppy in @game.step() { @last_home = puppy }
-  if @game.phase == 0 and @game.recent.last() is some(sorted) { @score(sorted) }
-}
+  if @game.phase != 0 { return }
 
-fn App.score(edit self, sorted: Sorting) {
-  @this_year.add(sorted)
+  if @game.recent.last() is some(sorted) { @this_year.add(sorted) }
   counts = @game.belt.tallies
   if counts.total() % season_length == 0 and edit @license is some(held) {
     held.judge_season(held.score_so_far(counts))
@@ -201,6 +244,11 @@ pub fn App.swap_into(edit self, slot: Slot) {
     @game.gate == old @game.gate and @last_swap == old @last_swap
   }
 
+  // Any change to the shelf costs a swap, and nothing else does.
+  claim if (old self).swaps_left() is some(had) {
+    @swaps_left() == had - Int(@game.gate.shelf != old @game.gate.shelf)
+  }
+
   if @is_decided() { return }
   if @license is some(held) and held.swaps_left == 0 { return @tell(no_swaps_notice(held, @game)) }
 
@@ -230,6 +278,12 @@ pub fn App.undo_swap(edit self) {
     is_swap(old @game.gate, @game.gate, last.slot, last.removed)
   } else {
     @game.gate == old @game.gate
+  }
+
+  // It gives a swap back only in the season that paid for it, and only once.
+  claim @is_decided() or @last_swap is none
+  claim if (old self).swaps_left() is some(had) {
+    @swaps_left() == had + Int(not @is_decided() and (old @last_swap)?.season == @game.season())
   }
 
   if @is_decided() { return }

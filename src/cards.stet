@@ -26,6 +26,8 @@ pub fn pressed_rematch() -> Rematch? {
 // Enter, a and n have no use in play, so a key that was meant for the game can't dismiss a card
 // that has just appeared.
 fn card(title: Str, footer: Footer, contents: fn()) -> Answer? {
+  claim if result is some(:play(_)) { footer.offers_rematch }
+
   var answer: Answer? = none
   ui.dialog("card", title, width: :fixed(width), () => {
     contents()

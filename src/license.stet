@@ -16,7 +16,7 @@ pub type Outcome = won | lost
 pub fn pass_mark(season: Int) -> Int { [35, 40, 45][season / 4] }
 
 // The rule for warnings, in the owner's own numbers.
-pub spec fn warnings_due(scores: [Score]) -> Int {
+spec fn warnings_due(scores: [Score]) -> Int {
   score = scores.last() else return 0
   held = warnings_due(scores[..scores.size - 1])
   if score < mark_due(scores.size) { return held + 1 }
@@ -24,12 +24,15 @@ pub spec fn warnings_due(scores: [Score]) -> Int {
 }
 
 // Here the first season is the 1st.
-pub spec fn mark_due(nth: Int) -> Int {
+spec fn mark_due(nth: Int) -> Int {
   if nth <= 4 { 35 } else if nth <= 8 { 40 } else { 45 }
 }
 
 fn warnings_after(scores: [Score]) -> Int {
   claim result == warnings_due(scores)
+
+  // Nobody holds more warnings than they've had seasons under 45, or banks credit against one.
+  claim 0 <= result <= scores.count(score => score < 45)
 
   var held = 0
   for season, score in scores {

@@ -46,11 +46,16 @@ fn play(edit state: App) -> cards.Rematch? {
     }
   }
 
+  // There's no other game before the closing card.
+  claim result is none or state.has_closed
+
   // Unless it runs the belt, it leaves the riders, the tallies and the strays alone.
   claim state.game.belt == old state.game.belt or App.step called
 
   var rematch: cards.Rematch? = none
   ui.with_size((columns, rows) => {
+    invariant rematch is none or state.has_closed
+
     if columns < min_columns or rows < min_rows {
       ui.text("The belt is waiting for a window of {min_columns} by {min_rows}. Press q to quit.")
       return
@@ -87,6 +92,8 @@ fn play(edit state: App) -> cards.Rematch? {
 }
 
 fn show_card(card: app.Card, state: App) -> cards.Answer? {
+  claim if result is some(:play(_)) { state.has_closed }
+
   footer = cards.Footer { enter_help: enter_help_for(state), offers_rematch: state.has_closed }
   match card {
     :help => cards.show_help(state.license is not none, footer)

@@ -3,31 +3,31 @@
 A terminal game. A bakery and a kennel share one belt, and a gate sends each arrival to the basket
 or the box by copying the majority of the three most similar examples on its shelf. Recipes and
 breeds drift with the seasons, so you keep the gate honest by swapping its examples and turning the
-dials that say how much each trait counts. An inspector calls at the end of each year.
+dials that say how much each trait counts. Keep its license for three years, and you win.
 
-     MUFFIN OR PUPPY  spring of year 1 ▪▪▪▪▪▪▪···  PAUSED               honesty 70%
+     spring of year 1 ▪▪▪▪▪·····  PAUSED     0 warnings  12 swaps left  honesty 90%
      Sun and showers scramble warmth. Pugs pass for buns, but for the spots.
-    ⌂ kennel                           U^.^U~                     muffins   puppies
-    )                                     * *  ╔═════╗  (. :)
-     \   U^.^U   / . \   U^.^U   U^.^U   (:•:) ║ ✓ ↗ ║ \basket/      13 ✓       1 ✗
-    |/  ~/:•:\   \|||/  ~/:•:\  ~/:•:\   \|||/ ║     ║
-    o═══o═══o═══o═══o═══o═══o═══o═══o═══o═══o══╩═════╩ |_box__|       5 ✗      16 ✓
-     Shelf ──────── round warm  spots wiggle age ────  Map ── ↑ spots (y) ──────────
-       counts for   ●●··· ····· ●●●●· ●●···           ~~~~~~~~~~~~~~~~~~~~··········
-     1 m Lemon      ▂ 26  ▅ 61  ▃ 30  ▄ 47     1      ~~~~~~pp??~~~~~~~~~~··········
-     2 p Pug        ▆ 82  ▅ 63  ▃ 29  ▃ 34     2      ~~~~~~pp~~p~~3~7~~~~··········
-     3 m Blueberry  ▄ 46  ▃ 32  ▆ 74  ▂ 22    35      ~~~~~~~~pp~~~8~~~~······???m??
-     4 m Blueberry  ▄ 53  ▃ 40  ▆ 80  ▁ 10    35      ????????××········?·······????
-     5 m Lemon      ▃ 29  ▆ 81  ▂ 27  ▅ 58     3      ··········m··············m····
-     6 m Lemon      ▃ 29  ▄ 54  ▃ 38  ▄ 55     6      ········6·m·m·m··××·····×·····
-     7 p Chihuahua  ▄ 52  ▄ 49  ▆ 76  ▇ 86    35      ·······1·······×××P×××××P×××··
-     8 p Chihuahua  ▄ 46  ▄ 56  ▅ 71  ▆ 76    35 ✗4   ········5·······××××P××××××···
-     Recent  p p m p p p M p m[M]p m p M p p M P M m  ···················×××········
-     ▸ m Lemon      ▃ 40  ▃ 35  ▃ 42  ▄ 46   ✗ box    ······························
-       swayed 2 to 1 by   (now: basket)      gap                     roundness (x) →
+    ⌂ kennel                                                   13 mistakes to spare
+          ) )     * *     * *             * *  ╔═════╗  (. :)     muffins   puppies
+    ^U   /   \   U^.^U   U^.^U   / . \   U^.^U ║ ✓ ↗ ║ \basket/      12 ✓       0 ✗
+     )  ~\|||/  ~/:•:\  ~/:•:\  ~\|||/  ~/:•:\ ║     ║
+    o═══o═══o═══o═══o═══o═══o═══o═══o═══o═══o══╩═════╩ |_box__|       2 ✗      13 ✓
+     Shelf ──────── round warm  spots wiggle age gain  Map ── ↑ wiggle (y) ─────────
+       counts for   ●●··· ●●··· ●●··· ●●···           ~~~~~~~~~~~~~~~~~~~~~~~~~~~~~~
+     1 m Vanilla    ▆ 79  ▃ 42  ▂ 22  ▁  9    27 +1   ~~~~~~~~~~~~~~~7~~~~~~~~~~~~~~
+     2 m Vanilla    ▆ 83  ▄ 49  ▂ 27  ▂ 20    27 +2   ~~~~~~p~~~~~~8~~~~~~~~~~~~~~~~
+     3 m Blueberry  ▄ 46  ▃ 32  ▆ 74  ▂ 22    27 -1   ~~~~~~p~p~p~6~5~~~~~~~~~~~~~~~
+     4 m Blueberry  ▄ 53  ▃ 40  ▆ 80  ▁ 10    27 +1   ~~~~~~~~~pp~~~~~~~~~~~~~~~~~??
+     5 p Labrador   ▄ 48  ▅ 61  ▂ 15  ▅ 68    27  0   ????????××××M××~~~~~p~?××?????
+     6 p Labrador   ▃ 41  ▅ 58  ▂ 16  ▅ 70    27  0   ??????????M????·~~p×××········
+     7 p Chihuahua  ▄ 52  ▄ 49  ▆ 76  ▇ 86    27 -1   ???????×××mmm·m·······m·······
+     8 p Chihuahua  ▄ 46  ▄ 56  ▅ 71  ▆ 76    27 -1   ·············3·m········2m····
+     Recent  p m p p m m m m p p m p p p M p m[M]p m  ···············4······m·······
+     ▸ m Lemon      ▃ 40  ▃ 35  ▃ 42  ▄ 46   ✗ box    ·······················1······
+       swayed 2 to 1 by                      gap                     roundness (x) →
      3 m Blueberry  ▄ 46  ▃ 32  ▆ 74  ▂ 22   130       ·· basket     ?? torn
-     - p Labrador   ▃ 41  ▅ 58  ▂ 16  ▅ 70   148       ~~ box        ×× wrong
-     - p Labrador   ▄ 48  ▅ 61  ▂ 15  ▅ 68   166       As set now: 17 of 20 right
+     6 p Labrador   ▃ 41  ▅ 58  ▂ 16  ▅ 70   148       ~~ box        ×× wrong
+     5 p Labrador   ▄ 48  ▅ 61  ▂ 15  ▅ 68   166       As set now: 18 of 20 right
      ←→ pick  m mistake  1-8 shelve  rwsg/RWSG dials  Space pause  ? help  q quit
 
 ## Playing
@@ -36,6 +36,11 @@ It needs a terminal of at least 80 by 24. Nothing is saved.
     stet build
     tmp/main
     tmp/main --seed 1    # the same seasons and arrivals every time
+    tmp/main --endless   # year after year, with free swaps and nothing to win or lose
+
+A season is 50 arrivals. Its pass mark is 35 right in year 1, 40 in year 2 and 45 in year 3. Fewer
+earns a warning, and 48 or more clears one. Holding three loses the game. Each season starts with 12
+swaps, and unused ones lapse. Dials are free. An inspector calls at the end of each year.
 
 | Key | What it does |
 |-|-|
@@ -46,12 +51,16 @@ It needs a terminal of at least 80 by 24. Nothing is saved.
 | r w s g | Makes roundness, warmth, spots or wiggle count more. A capital makes it count less |
 | x y | Changes the traits on the map |
 | Space + - | Pauses the belt, speeds it up or slows it down |
+| a n | From the closing card on, plays the same seed again, or a new one |
 | ? q | Shows the help, or quits |
 
 `m` is a muffin and `p` a puppy, and a capital is a mistake. Honesty is the share of the last 20
 arrivals that went to the right place. On the shelf, `✗4` marks an example that voted for 4 of their
 mistakes. The map shows what the gate would do as it's set now: `?` where it's a close call, and `×`
 where it would get something like a recent arrival wrong. Its digits are the shelf's slots.
+
+While you've picked an arrival that isn't on the shelf, each slot shows how "As set now" would change
+if it went there, such as `+2` or `-1`, in place of the slot's `✗` count.
 
 You can see the examples that swayed the gate for the last 20 arrivals, and for a picked one for as
 long as it's picked. Pause the belt if you want longer to look.
@@ -77,11 +86,19 @@ drawn. They don't rule out a panic, except in undo, and they don't cover src/mai
   player does changes what arrives. Swaps, dials and picks change no tally.
 - Every puppy that's sent to the basket sets off for home. Each step of the belt brings it a step
   nearer or all the way, with nothing about it changed.
-- Running the belt never changes the shelf or the dials, even at the end of a year. The screen changes
-  the shelf only when 1 to 8 or u is pressed, and the dials only when one of their letters is. That
-  each key picks the right slot or dial is only tested.
-- A swap puts the chosen arrival in its slot and changes no other. Undo puts back what the last swap
-  took away, however long ago that was.
+- Running the belt never changes the shelf or the dials, even at the end of a year. Within a game, the
+  screen changes the shelf only when 1 to 8 or u is pressed, and the dials only when one of their
+  letters is. That each key picks the right slot or dial is only tested.
+- A swap puts the chosen arrival in its slot and changes no other. Until the game is decided, undo puts
+  back what the last swap took away, however long ago that was.
+- Each season gets its score as its 50th arrival passes, and the scores then add up to the two ✓
+  tallies. Nothing alters a score later. The warnings, and a win or a loss, follow from the scores
+  alone, by the rules above.
+- A new season brings the swaps left back to 12. Every swap that changes the shelf costs one, a refused
+  one costs nothing, and there's no swap with none left. Only undo gives one back, once, and in the
+  season that paid for it.
+- Once a game is decided, its tallies, shelf, dials and result never change. There's no rematch until
+  it's decided and every puppy is home.
 - The drift moves no trait by more than 4 levels from one arrival to the next, in any year. That
   leaves out each arrival's own luck: its kind and variety, its scatter, and a season's wild trait.
 - The recipes and breeds that the headline is taken from always include the next arrival at the gate.
@@ -95,11 +112,15 @@ drawn. They don't rule out a panic, except in undo, and they don't cover src/mai
 - **The keys and the screen.** Generated games, and three long ones in windows of different sizes, are
   played through the keys beside a plain version of the game. After every move the screen has to
   agree with it: the verdict and its voters, the shelf, the dials, the tallies, honesty, the gate's
-  arrow, the riders' pictures, the puppies on their way home, every cell of the map and the yearly
-  report. One more game is left alone for 100,000 arrivals, and compared as its numbers gain digits.
+  arrow, the riders' pictures, the puppies on their way home, every cell of the map, the slots' gains,
+  the warnings, the swaps left, the mistakes to spare, and the seasons', yearly and closing cards.
+  They're played with and without --endless, and a careful player's three games go the full three
+  years. One endless game is left alone for 100,000 arrivals, and compared as its numbers gain digits.
   The plain version shares the real game's arrivals, each season's choice of headline, and the
   report's stars and remarks, which have tests of their own. Keys do the same however quickly they're
   typed.
+- **The ending.** The closing card comes when the last puppy is home, and a and n start afresh from
+  then on and not before. The line printed on quitting is about the latest game.
 - **The headlines.** The one on the screen goes with the next arrival's variety, whatever is picked.
   Each of the nine names the one trait that tells its lookalikes apart as the one to trust, and its
   scrambled trait, if it has one, as the one to turn down.
@@ -107,7 +128,7 @@ drawn. They don't rule out a panic, except in undo, and they don't cover src/mai
   on a changed verdict have the right colors. Every ✓ is green and every ✗ is red, on the help too.
   With any palette, no text is in its background's color.
 - **That the belt runs,** and waits when it should. So it's only tested that a stray gets its steps.
-- **That playing matters.** In the first and the third year of twenty simulated games, a gate that's
+- **That playing matters.** In the first and the third year of twenty simulated endless games, a gate that's
   left alone gets at most 60% right, one whose mistakes are shelved gets at least 75%, and setting
   the dials by each headline as it appears adds at least 5 points. That helps in a season's first 16
   arrivals too. One that's tended for a year and then left gets at most 70%.
@@ -118,4 +139,5 @@ Nothing checks the other colors and styles, or how well they show against a term
 
 ## What's checked as it runs
 A level stays from 0 to 99, a dial from 0 to 5 and a slot from 1 to 8, and the map's two traits differ.
+A score stays from 0 to 50, and the swaps left from 0 to 12.
 Where the compiler can't prove one of those, the program tests it, and abandons that key or step if it fails.

@@ -94,9 +94,9 @@ const introduction = "A bakery and a kennel share one belt. Muffins belong in th
   + "most like each arrival. But recipes and breeds drift, so keep it fresh. It takes two "
   + "examples to win a vote."
 
-const goal = "Keep the gate's license for 3 years to win. Of a season's 50 arrivals, get 35 right "
-  + "in year 1, 40 in year 2 and 45 in year 3, or you earn a warning. 48 clears one. Hold 3 and "
-  + "you lose. You get 12 swaps a season, and unused ones lapse. Dials are free."
+const goal = "Keep the gate's license for 3 years to win. A season needs 35 of 50 right (40 in "
+  + "year 2, 45 in year 3), or earns a warning. 48 clears one. Hold 3 and you lose. You get 12 "
+  + "swaps a season, and unused ones lapse."
 
 const keys = [
   ("← →", "pick a recent arrival, and see what swayed the gate"),
@@ -112,8 +112,9 @@ const keys = [
 pub fn show_help(has_license: Bool, footer: Footer) -> Answer? {
   card("Muffin or Puppy", footer, () => {
     ui.text(introduction)
-    if has_license { ui.text(goal, style: look.strong) }
-    ui.label("")
+
+    // The goal takes the blank lines' room, so that the title bar still shows at 24 rows.
+    if has_license { ui.text(goal, style: look.strong) } else { ui.label("") }
     for (key, meaning) in keys {
       ui.row(gap: 2, () => {
         ui.label(key, style: look.strong, align: :right, width: :fixed(10))
@@ -121,7 +122,7 @@ pub fn show_help(has_license: Bool, footer: Footer) -> Answer? {
       })
     }
 
-    if not has_license { ui.label("") }  // The goal leaves no room for this at 24 rows.
+    if not has_license { ui.label("") }
     ui.styled_text([
       Run { text: "On the shelf, " },
       Run { text: "✗3", style: look.bad },

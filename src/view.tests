@@ -296,6 +296,12 @@ test "the help explains the slots' numbers, and the goal and the swaps unless it
   }
 }
 
+test "the help leaves the title bar in view" {
+  var player = Player.new()
+  player.press(" ?")
+  expect player.words_from("PAUSED") == "0 warnings 12 swaps left"
+}
+
 test "the help doesn't offer to run a belt that will stay paused" {
   var player = Player.new()
   player.press(" ?")

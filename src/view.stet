@@ -30,6 +30,19 @@ const closed_reminder = "←→ pick  m mistake  xy map  a same seed again  n ne
 
 // This runs again after every key or timer, so it changes the state only inside a handler.
 pub fn show(edit state: App) {
+  // Only a rematch gets round the rules that play keeps.
+  claim if state.game.gate.shelf != old state.game.gate.shelf and App.rematch never called {
+    any ui.is_pressed(key) returned is_down { is_down and key is :char('1'..='8' | 'u') }
+  }
+
+  claim if state.game.gate.weights != old state.game.gate.weights and App.rematch never called {
+    any ui.is_pressed(key) returned is_down {
+      is_down and key is :char('r' | 'w' | 's' | 'g' | 'R' | 'W' | 'S' | 'G')
+    }
+  }
+
+  claim state.game.belt == old state.game.belt or App.step called or App.rematch called
+
   if play(edit state) is some(choice) { state = state.rematch(seed_for(choice, state.game.seed)) }
 }
 

@@ -114,6 +114,8 @@ pub proof fn ignores_traits_at_zero(gate: Gate, a: Traits, b: Traits) {
   }
 
   prove gate.judge(a).voters[0].slot == gate.judge(b).voters[0].slot
+
+  // With the nearest out of the way, the same example is next.
   prove gate.judge(a).voters[1].slot == gate.judge(b).voters[1].slot
 
   // The prover can do without this step, but it completes the argument: the same three vote.

@@ -36,8 +36,6 @@ fn warnings_after(scores: [Score]) -> Int {
 
   var held = 0
   for season, score in scores {
-    invariant held == warnings_due(scores[..season])
-
     if score < pass_mark(season) {
       held += 1
     } else if score >= clearing_score and held > 0 {

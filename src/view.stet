@@ -67,6 +67,7 @@ fn play(edit state: App) -> cards.Rematch? {
 
   var rematch: cards.Rematch? = none
   ui.with_size((columns, rows) => {
+    // A game that has closed stays closed, however often this is called.
     invariant rematch is none or state.has_closed
 
     if columns < min_columns or rows < min_rows {

@@ -1,7 +1,8 @@
 # Notes
 
 ## Open questions
-None.
+- Should a skip run on past the end of a season? The ticket names only mistakes and headlines as stops,
+  but the belt waits behind every card. So for now a season's card or a year's report stops it too.
 
 ## Rules that must always hold
 1. The gate copies the majority of the three examples on its shelf that are most like the arrival.
@@ -20,6 +21,8 @@ None.
     end those add up to the two ✓ tallies.
 11. No keys get me more than 12 swaps in a season, not counting those I undid, except with --endless.
 12. Once a game is decided, its tallies, shelf, dials and result never change.
+13. A skip never carries me past a mistake or a change of headline.
+14. Each skipped arrival goes where it would have gone had I waited.
 
 ## Other rules
 - A season is judged as its 50th arrival passes. Fewer right than its pass mark (35, 40 or 45, by the
@@ -33,11 +36,16 @@ None.
 - Warnings and swaps are in the title bar, which drops the game's name below 97 columns. The mistakes
   to spare are above the tallies. Judging a season clears any notice, which could be out of date.
 - Once a game is decided, the title bar stays on its last season, and has the result in place of the
-  swaps. 1 to 8, u and the dials then do nothing, and give no notice.
+  swaps. 1 to 8, u, f and the dials then do nothing, and give no notice.
 - Space, the pace and the help still govern the last puppies' walk home. If none is walking, the
   closing card comes as soon as the deciding card is put away. It comes only once.
 - a and n work on the closing card and ever after, on the help too. n never picks the seed just played.
   Both reset all but the pace, so the map's traits too.
+- A skip that only a card has stopped says "Skipped 3 arrivals to the end of the season.", or "of the
+  year" at a report. If its last arrival was a mistake, it says and picks that as usual. The notice
+  outlasts the card, and f does nothing on any card. With --endless, only a year's end has one.
+- Puppies walk home during a skip, as far as they would have in that time. A skip that decides the game
+  pauses it like any other, so the last puppies then wait for Space.
 - A misdirected puppy goes home to the kennel, and doesn't ride again.
 - The gap between an arrival and an example is the difference in each trait (0 to 99) times its dial
   (0 to 5), added up. Of two examples with the same gap, the higher on the shelf votes first. So with

@@ -172,6 +172,35 @@ pub fn App.step(edit self) {
   }
 }
 
+// Runs the belt to the next mistake, new headline or card, and pauses it there.
+pub fn App.fast_forward(edit self) {
+  if @card is not none or @is_decided() { return }
+
+  headline = @game.fashion().headline
+  passed_before = @game.belt.tallies.total()
+  loop {
+    @step()
+    if @game.phase != 0 { continue }
+
+    last = @game.recent.last() else panic("an arrival has just passed")
+    stop = skip_stop(not last.is_right(), @game.fashion().headline != headline, @card) else continue
+    skipped = @game.belt.tallies.total() - passed_before
+    @picked = if last.is_right() { none } else { last }
+    @is_paused = true
+    return @tell("Skipped {skipped.with_noun("arrival", "arrivals")} to {stop}.")
+  }
+}
+
+// What a skip has come to, in its notice's words. It's none if the skip goes on.
+table skip_stop(is_mistake: Bool, has_new_headline: Bool, card: Card?) -> Text? {
+  true  | true  | _                => "a mistake and a new headline"
+  true  | false | _                => "a mistake"
+  false | true  | _                => "a new headline"
+  false | false | some(:report(_)) => "the end of the year"
+  false | false | some(_)          => "the end of the season"
+  false | false | none             => none
+}
+
 pub fn App.put_card_away(edit self) {
   @card = none
   @close_if_all_home()

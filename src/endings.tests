@@ -9,11 +9,6 @@ fn neglected(seed: Int) -> Player {
   player
 }
 
-// Whether these words are on the screen, however they're spaced.
-fn Player.shows(edit self, words: Str) -> Bool {
-  @screen().words().list().join(" ").contains(words)
-}
-
 test "a neglected gate loses its license after a year" {
   var player = neglected(1)
   player.press("\r")

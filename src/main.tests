@@ -69,6 +69,7 @@ const still_keys = [
   playing.left,
   playing.right,
   "m",
+  "f",
   "1",
   "8",
   "u",

@@ -54,6 +54,17 @@ pub fn Player.words_from(edit self, text: Str) -> Text {
   rest.cut('\n').0.words().list().join(" ")
 }
 
+// Whether these words are on the screen, however they're spaced.
+pub fn Player.shows(edit self, words: Str) -> Bool {
+  @screen().words().list().join(" ").contains(words)
+}
+
+// What each slot shows after its age.
+pub fn Player.slot_notes(edit self) -> List<Text> {
+  screen = @screen()
+  screen.lines()[9..17].map(line => columns_of(line, 45, 49))
+}
+
 pub fn columns_of(line: Str, from: Int, to: Int) -> Text {
   var part = ""
   for char in line.pad_end(to).char_list()[from..to] { part.push_char(char) }

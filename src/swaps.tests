@@ -1,18 +1,12 @@
 // Checks what the player is shown before a swap, and what a swap costs.
 import random
-import ./playing { Player, columns_of, left, right }
+import ./playing { Player, left, right }
 
 fn paused_at(passed: Int, is_endless: Bool = false) -> Player {
   var player = Player.new(is_endless: is_endless)
   player.skip_arrivals(passed)
   player.press(" ")
   player
-}
-
-// What each slot shows after its age.
-fn Player.slot_notes(edit self) -> List<Text> {
-  screen = @screen()
-  screen.lines()[9..17].map(line => columns_of(line, 45, 49))
 }
 
 fn Player.shows_blame(edit self) -> Bool {

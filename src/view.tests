@@ -185,7 +185,11 @@ test "no keys break the tallies, or put an example on the shelf twice" (choices:
       player.skip_arrivals(7)
       arrivals += 7
     } else {
-      player.session.send_event(events[choice / 4 % events.size])
+      event = events[choice / 4 % events.size]
+      player.session.send_event(event)
+      if event is :key(:char('f'), _) {
+        arrivals += player.words_from("Skipped").cut(' ').0.to_int() else panic("it gave no count")
+      }
     }
 
     _ = player.screen()

@@ -1,0 +1,132 @@
+// Checks where f stops, and what the player is shown there.
+import ./playing { Player, left }
+
+fn paused_at(passed: Int, seed: Int = 1, is_endless: Bool = false) -> Player {
+  var player = Player.new(seed: seed, is_endless: is_endless)
+  player.skip_arrivals(passed)
+  player.press(" ")
+  player
+}
+
+// Muffins and puppies in the basket, and then in the box.
+fn Player.tallies(edit self) -> List<Int> {
+  rows = "{@words_from("basket/")} {@words_from("box__|")}"
+  rows.words().filter_map(word => word.to_int())
+}
+
+// The first arrival is 1.
+fn Player.pick(self) -> Text? {
+  @state.picked.map(past => "{past.arrival.variety} {past.arrival.id + 1}")
+}
+
+test "f skips to a new headline, and then to a mistake, which it picks" {
+  var player = paused_at(0)
+  player.press("f")
+  expect player.shows("Skipped 16 arrivals to a new headline.")
+  expect player.screen().lines()[1].starts_with(" Sun and showers")
+  expect player.tallies() == [9, 0, 0, 7] and player.pick() is none
+  player.press("f")
+  expect player.shows("Skipped 6 arrivals to a mistake.") and player.shows("14 mistakes to spare")
+  expect player.tallies() == [10, 0, 1, 11] and player.pick() == "Lemon 22"
+  expect player.slot_notes() == ["0", "+1", "-1", "0", "-1", "-1", "-1", "-1"]
+}
+
+test "a skip is free, and the swap before it can still be undone" {
+  var player = paused_at(0)
+  for _ in 0..3 { player.press("f") }
+  expect player.pick() == "Lemon 25"
+  for key in ["2", "f"] { player.press(key) }
+  expect player.shows("Skipped 4 arrivals to a mistake.") and player.shows("11 swaps left")
+  expect player.tallies() == [12, 0, 3, 14]
+  player.press("u")
+  expect player.screen().lines()[10].starts_with(" 2 m Vanilla") and player.shows("12 swaps left")
+
+  var hasty = paused_at(0)
+  hasty.press("fff2fu")
+  expect hasty.state == player.state and hasty.screen() == player.screen()
+}
+
+test "a skip goes by the dials as they're set now" {
+  var player = paused_at(0)
+  player.press("fsssWWf")
+  expect player.shows("Skipped 1 arrival to a mistake.")
+  expect player.pick() == "Pug 17" and player.tallies() == [9, 1, 0, 7]
+}
+
+test "a skip pauses a running belt, keeps its pace and drops the old pick" {
+  var player = Player.new()
+  player.wait(18s)
+  player.press(left)
+  expect player.sorted_count() == 10 and player.state.picked?.arrival.id == 8
+  player.press("f")
+  expect player.shows("Skipped 6 arrivals to a new headline.")
+  expect player.pick() is none and player.shows("▸ p Chihuahua")
+  expect player.slot_notes().all(note => note.is_empty())
+  player.wait(5s)
+  expect player.shows("PAUSED") and player.sorted_count() == 16
+  player.press(" ")
+  player.wait(2s)
+  expect player.shows("steady") and player.sorted_count() == 17
+}
+
+test "a skip can stop for a mistake and a new headline at once" {
+  var player = paused_at(0, seed: 8)
+  for (passed, variety) in [(13, "Blueberry"), (15, "Labrador"), (16, "Blueberry")] {
+    player.press("f")
+    expect player.sorted_count() == passed and player.pick() == "{variety} {passed}"
+  }
+
+  expect player.shows("Skipped 1 arrival to a mistake and a new headline.")
+  expect player.tallies() == [8, 1, 2, 5]
+}
+
+test "f works in an endless game" {
+  var player = paused_at(55, is_endless: true)
+  player.press("f")
+  expect player.shows("Skipped 10 arrivals to a mistake.")
+  expect player.pick() == "Pug 65" and player.tallies() == [18, 4, 11, 32]
+}
+
+test "a skip stops at a card, and a second f doesn't get past it" {
+  (from, is_endless, title, notice) = each(
+    (47, false, "The end of spring", "Skipped 3 arrivals to the end of the season."),
+    (198, false, "report for year 1", "Skipped 2 arrivals to the end of the year."),
+    (198, true, "report for year 1", "Skipped 2 arrivals to the end of the year."),
+  )
+
+  var player = paused_at(from, seed: 3, is_endless: is_endless)
+  player.press("{left}ff")
+  player.wait(4s)
+  expect player.shows(title) and player.sorted_count() == from.round_up(50)
+  player.press("\r")
+  expect player.shows(notice) and player.shows("PAUSED") and player.pick() is none
+}
+
+test "a mistake that ends a season counts toward it, and is picked behind its card" {
+  var player = paused_at(49)
+  player.press("f")
+  expect player.shows("38 of 50 right in spring") and player.shows("enter back to the paused belt")
+  player.press("\r")
+  expect player.shows("Skipped 1 arrival to a mistake.") and player.state.picked?.arrival.id == 49
+}
+
+test "an endless game's skip runs on through the end of a season" {
+  var player = paused_at(47, seed: 3, is_endless: true)
+  player.press("f")
+  expect player.shows("Skipped 4 arrivals to a mistake.") and player.sorted_count() == 51
+}
+
+test "f does nothing in a decided game, and the last puppy waits for Space" {
+  var player = paused_at(199, seed: 2)
+  player.press("f\r")
+  player.wait(6s)
+  expect player.shows("PAUSED") and player.state.game.belt.strays.size == 1
+  for keys in [" ", "", "\r"] {  // Then comes the walk, the closing card, and looking back.
+    player.press(keys)
+    before = player.state
+    player.press("f")
+    expect player.state == before
+    player.wait(6s)
+    expect player.state.has_closed
+  }
+}

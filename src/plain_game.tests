@@ -10,6 +10,7 @@ pub type SlotIndex = Int where 0 <= it < 8
 
 pub type Move =
   | run(Steps)
+  | skip
   | pick_older
   | pick_newer
   | pick_mistake
@@ -45,6 +46,7 @@ pub data PlainGame {
   seed: Int,
   shelf: List<Arrival>,
   is_endless: Bool = false,
+  is_paused: Bool = false,
   dials: List<Int> = [2, 2, 2, 2],
   steps: Int = 0,               // These go on being counted after the belt has stopped for good.
   history: List<Passing> = [],  // every arrival so far, so an id is an index
@@ -146,8 +148,22 @@ pub fn PlainGame.headline(self) -> Text {
   seasons.fashion_of(@seed, sixteenth.arrival.id / 50).headline
 }
 
+// It waits for one arrival after another, until there's something to see.
+fn PlainGame.skip(edit self) {
+  headline = @headline()
+  between_cards = if @is_endless { 200 } else { 50 }
+  @is_paused = true
+  @picked_id = none
+  while @picked_id is none {
+    id = @history.size
+    @make(:run(8 - @steps % 8))
+    if @history[id].is_mistake() { @picked_id = id }
+    if @headline() != headline or @history.size % between_cards == 0 { return }
+  }
+}
+
 pub fn PlainGame.make(edit self, move: Move) {
-  if move is :shelve(_) | :undo | :turn_up(_) | :turn_down(_) and @is_over() { return }
+  if move is :skip | :shelve(_) | :undo | :turn_up(_) | :turn_down(_) and @is_over() { return }
 
   recent_ids = @recent().map(past => past.arrival.id)
   match move {
@@ -157,6 +173,7 @@ pub fn PlainGame.make(edit self, move: Move) {
         @history.push(@try_out(seasons.arrival_at(@seed, @history.size)))
       }
     }
+    :skip => @skip()
     :pick_older => if @chosen() is some(current) {
       id = current.arrival.id
       @picked_id = if recent_ids.has(id - 1) { id - 1 } else { id }

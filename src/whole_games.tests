@@ -120,8 +120,24 @@ test "a careful player can win, or lose in the very last season" {
   }
 }
 
+test "a careful player who only ever skips plays the same game as one who waits" {
+  set_time_limit(120s)
+  seed = each(1, 2)
+  var plain = PlainGame.new(seed), moves = List<Move>()
+  while not plain.is_over() {
+    for move in careful_moves(plain) + [:skip] {
+      plain.make(move)
+      moves.push(move)
+    }
+  }
+
+  expect plain.history == careful_game(seed).1.history
+  screen = play(seed, (80, 24), moves + [:skip, :run(24)])
+  expect screen.contains(if seed == 1 { "license won" } else { "license lost" })
+}
+
 fn random_move(edit rng: random.Rng) -> Move {
-  match rng.below(15) {
+  match rng.below(16) {
     0 => :pick_older
     1 => :pick_newer
     2 | 3 => :pick_mistake
@@ -132,6 +148,7 @@ fn random_move(edit rng: random.Rng) -> Move {
     9 => :turn_down(Trait.all[rng.below(4)])
     10 => :next_across
     11 => :next_up
+    12 => :skip
     else => :run(rng.between(1, 240))
   }
 }
@@ -142,10 +159,10 @@ fn play(seed: Int, size: (Int, Int), moves: [Move], is_endless: Bool = false) ->
   expect_screen(player.frame(), plain)
   for move in moves {
     make(edit player, move)
-    (years_before, judged_before) = (plain.history.size / 200, plain.judged().size)
+    (passed_before, judged_before) = (plain.history.size, plain.judged().size)
     had_closed = plain.has_closed()
     plain.make(move)
-    has_report = plain.history.size / 200 > years_before
+    has_report = plain.history.size / 200 > passed_before / 200
     has_judgment = plain.judged().size > judged_before
     if has_report { expect_report(player.screen(), plain) }
     if has_judgment { expect_judgment(player.screen(), plain) }
@@ -156,6 +173,9 @@ fn play(seed: Int, size: (Int, Int), moves: [Move], is_endless: Bool = false) ->
     }
 
     expect_screen(player.frame(), plain)
+    if move == :skip and plain.history.size > passed_before {
+      expect_skip(player.screen(), plain.history[passed_before..])
+    }
   }
 
   player.screen()
@@ -164,6 +184,7 @@ fn play(seed: Int, size: (Int, Int), moves: [Move], is_endless: Bool = false) ->
 fn make(edit player: Player, move: Move) {
   match move {
     :run(steps) => for _ in 0..steps { player.state.step() }
+    :skip => player.press("f")
     :pick_older => player.press(left)
     :pick_newer => player.press(right)
     :pick_mistake => player.press("m")
@@ -328,6 +349,7 @@ fn expect_title(title: Str, headline: Str, plain: PlainGame) {
   name = ["spring", "summer", "autumn", "winter"][season % 4]
   expect title.contains(" {name} of year {season / 4 + 1} ")
   expect title.count("▪") == if plain.is_over() { 10 } else { plain.history.size % 50 / 5 }
+  expect title.contains("PAUSED") == plain.is_paused
   expect headline.trim() == plain.headline()
 
   recent = plain.recent()
@@ -440,6 +462,20 @@ fn percent_right(passings: [Passing]) -> Int {
   100 * passings.count(past => not past.is_mistake()) / passings.size
 }
 
+fn expect_skip(screen: Str, skipped: [Passing]) {
+  last = skipped[skipped.size - 1]
+  passed = last.arrival.id + 1
+  var stops = List<Text>()
+  if last.is_mistake() { stops.push("a mistake") }
+  if passed % 50 == 16 { stops.push("a new headline") }
+  if stops.is_empty() {
+    stops.push("the end of the {if passed % 200 == 0 { "year" } else { "season" }}")
+  }
+
+  count = if skipped.size == 1 { "1 arrival" } else { "{skipped.size} arrivals" }
+  expect screen.lines().last() == " Skipped {count} to {stops.join(" and ")}."
+}
+
 fn expect_report(screen: Str, plain: PlainGame) {
   year = plain.history.size / 200
   passings = plain.history[200 * (year - 1)..200 * year]
@@ -478,7 +514,8 @@ fn expect_judgment(screen: Str, plain: PlainGame) {
   } else {
     next = "{names[judged.size % 4]} of year {judged.size / 4 + 1}"
     expect screen.contains("The pass mark for {next} is {plain_game.marks[judged.size]}.")
-    expect screen.contains("enter run the belt")
+    enter_help = if plain.is_paused { "back to the paused belt" } else { "run the belt" }
+    expect screen.contains("enter {enter_help}")
   }
 }
 

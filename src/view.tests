@@ -187,7 +187,7 @@ test "no keys break the tallies, or put an example on the shelf twice" (choices:
     } else {
       event = events[choice / 4 % events.size]
       player.session.send_event(event)
-      if event is :key(:char('f'), _) {
+      if event is :key(:char('f'), _) and not player.session.has_quit() {
         arrivals += player.words_from("Skipped").cut(' ').0.to_int() else panic("it gave no count")
       }
     }

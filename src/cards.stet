@@ -99,9 +99,9 @@ const goal = "Keep the gate's license for 3 years to win. A season needs 35 of 5
   + "swaps a season, and unused ones lapse."
 
 const keys = [
-  ("← →", "pick a recent arrival, and see what swayed the gate"),
+  ("← → Esc", "pick an arrival and see its voters, or follow the newest"),
   ("m", "pick the latest mistake. Mistakes are marked M and P"),
-  ("Esc", "go back to following the newest arrival"),
+  ("f", "skip to the next mistake or new headline, and pause"),
   ("1 to 8", "swap that arrival into a slot of the shelf. u undoes it"),
   ("r w s g", "make roundness, warmth, spots or wiggle count more"),
   ("R W S G", "make it count less. The headline drops hints"),

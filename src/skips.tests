@@ -1,4 +1,6 @@
 // Checks where f stops, and what the player is shown there.
+import extra/term_ui as ui
+import ./app { App }
 import ./playing { Player, left }
 
 fn paused_at(passed: Int, seed: Int = 1, is_endless: Bool = false) -> Player {
@@ -129,4 +131,21 @@ test "f does nothing in a decided game, and the last puppy waits for Space" {
     player.wait(6s)
     expect player.state.has_closed
   }
+}
+
+test "the help and the line of keys tell of f, which does nothing on the help" {
+  var player = Player { state: App.new(1, each(false, true)), session: ui.Session.new((80, 24)) }
+  help = player.screen()
+  expect help.lines()[0].contains("spring of year 1") and not help.contains("…")
+  expect player.shows("f skip to the next mistake or new headline")
+  for keys in ["← → Esc", "m", "1 to 8", "u", "r w s g", "R W S G", "x y", "Space + -"] {
+    expect help.lines().any(line => line.contains("│") and line.contains(" {keys} "))
+  }
+
+  player.press("f")
+  expect player.screen() == help
+  player.press("\r")
+  expect player.sorted_count() == 0 and player.words_from("f skip") == "Space pause ? help q quit"
+  player.wait(2s)
+  expect player.sorted_count() == 1
 }

@@ -24,7 +24,7 @@ const max_columns = 124
 const columns_for_name = 97
 
 const notice_time = 3s
-const key_reminder = "←→ pick  m mistake  1-8 shelve  rwsg/RWSG dials  Space pause  ? help  q quit"
+const key_reminder = "←→/m pick  1-8 shelve  rwsg/RWSG dials  f skip  Space pause  ? help  q quit"
 const walking_reminder = "The game ends once every puppy is home.  Space pause  ? help  q quit"
 const closed_reminder = "←→ pick  m mistake  xy map  a same seed again  n new seed  ? help  q quit"
 

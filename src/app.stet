@@ -47,11 +47,10 @@ pub type App {
   claim every method except [swap_into, undo_swap] { @game.gate.shelf == old @game.gate.shelf }
   claim every method except [turn_dial] { @game.gate.weights == old @game.gate.weights }
 
-  // Nothing that the player does changes what arrives, the tallies or a past verdict.
-  claim every method except [step] {
-    @game.seed == old @game.seed
-      and @game.belt == old @game.belt
-      and @game.recent == old @game.recent
+  // Nothing changes what arrives, and only running the belt changes the tallies or the verdicts.
+  claim every method { @game.seed == old @game.seed }
+  claim every method except [step, pass_arrival, fast_forward] {
+    @game.belt == old @game.belt and @game.recent == old @game.recent
   }
 
   // The pick is a copy, so it needs a rule of its own: it's never altered, and never made up.
@@ -63,15 +62,19 @@ pub type App {
   // tallies.
   claim if @license is some(held) { is_scored(held, @game.belt.tallies) }
 
-  // No key touches the scores.
-  claim every method except [step] { @license?.scores == (old @license)?.scores }
+  // Only running the belt touches the scores.
+  claim every method except [step, pass_arrival, fast_forward] {
+    @license?.scores == (old @license)?.scores
+  }
 
   // A swap that undo would give back has been paid for.
   claim if @last_swap is some(last) and @license is some(held) {
     last.season < @game.season() or (last.season == @game.season() and held.swaps_left < 12)
   }
 
-  claim every method except [step, swap_into, undo_swap] { @license == old @license }
+  claim every method except [step, pass_arrival, fast_forward, swap_into, undo_swap] {
+    @license == old @license
+  }
 
   // Once a game is decided, its tallies, shelf, dials and result never change.
   claim every method {
@@ -115,6 +118,18 @@ pub fn App.mistakes_to_spare(self) -> Int? {
   if @is_decided() { none } else { @license?.mistakes_to_spare(@game.belt.tallies) }
 }
 
+// Only a new season brings swaps or a score. It comes with a card, and leaves earlier scores alone.
+spec fn is_license_carried_on(before: App, after: App) -> Bool {
+  if before.license is some(had) and after.game.season() != before.game.season() {
+    after.license is some(held)
+      and held.swaps_left == 12
+      and held.scores[..had.scores.size] == had.scores
+      and after.card is not none
+  } else {
+    after.license == before.license
+  }
+}
+
 // Once the game is decided, only the strays move.
 pub fn App.step(edit self) {
   claim if (old self).is_decided() {
@@ -139,15 +154,7 @@ pub fn App.step(edit self) {
   }
 
   claim @picked == old @picked
-
-  // Only a new season brings swaps or a score, and it leaves the earlier scores alone.
-  claim if old @license is some(before) and @game.season() != (old @game).season() {
-    @license is some(held)
-      and held.swaps_left == 12
-      and held.scores[..before.scores.size] == before.scores
-  } else {
-    @license == old @license
-  }
+  claim is_license_carried_on(old self, self)
 
   if @is_decided() {
     for puppy in @game.walk_strays() { @last_home = puppy }
@@ -172,22 +179,91 @@ pub fn App.step(edit self) {
   }
 }
 
-// Runs the belt to the next mistake, new headline or card, and pauses it there.
-pub fn App.fast_forward(edit self) {
-  if @card is not none or @is_decided() { return }
+// Runs the belt until the next arrival has just passed the gate.
+fn App.pass_arrival(edit self) -> Sorting {
+  proved require not @is_decided()
+  claim @game.phase == 0 and @game.belt.tallies.total() == (old @game).belt.tallies.total() + 1
+  claim game.is_judged(old @game, @game, result) and game.is_counted(old @game, @game, result)
+  claim is_license_carried_on(old self, self)
+
+  loop {
+    invariant @game.seed == old @game.seed and @game.gate == old @game.gate
+    invariant @game.belt.tallies == old @game.belt.tallies and @game.recent == old @game.recent
+    invariant @license == old @license
+
+    @step()
+    if @game.phase == 0 {
+      return @game.recent.last() else panic("an arrival has just passed")
+    }
+  }
+}
+
+// These are the next arrivals, with the verdicts that waiting would have given them.
+spec fn are_due(played: Game, skipped: [Sorting]) -> Bool {
+  every place, past in skipped {
+    past.arrival == seasons.arrival_at(played.seed, played.belt.tallies.total() + place)
+      and past.verdict == played.gate.judge(past.arrival.traits)
+  }
+}
+
+// Each adds one to its own tally, and to no other.
+spec fn are_counted(before: Tallies, after: Tallies, skipped: [Sorting]) -> Bool {
+  every kind: arrival.Kind, bin: gate.Bin {
+    after.of(kind, bin)
+      == before.of(kind, bin)
+        + skipped.count(past => past.arrival.kind == kind and past.verdict.bin == bin)
+  }
+}
+
+// It went to the right place, and once it had passed, the headline was still this game's.
+spec fn is_quiet(played: Game, past: Sorting) -> Bool {
+  past.is_right()
+    and seasons.fashion_at(played.seed, past.arrival.id + 1).headline == played.fashion().headline
+}
+
+// Runs the belt to the next mistake, new headline or card, and pauses it there. Returns what
+// passed.
+pub fn App.fast_forward(edit self) -> List<Sorting> {
+  // It never goes past a mistake or a change of headline.
+  claim every place in 0..result.size - 1 { is_quiet(old @game, result[place]) }
+
+  claim are_due(old @game, result)
+  claim are_counted(old @game.belt.tallies, @game.belt.tallies, result)
+  claim @game.recent == (old @game.recent + result).last_items(20)
+  claim is_license_carried_on(old self, self) and @pace == old @pace
+
+  // It pauses just as an arrival has passed, and never without a reason. Only a mistake is picked.
+  claim result.is_empty() == (old @card is not none or (old self).is_decided())
+  claim if result.last() is some(last) {
+    @game.phase == 0
+      and @is_paused
+      and (not is_quiet(old @game, last) or @card is not none)
+      and @picked == if last.is_right() { none } else { last }
+  } else {
+    self == old self
+  }
+
+  var skipped = List<Sorting>()
+  if @card is not none or @is_decided() { return skipped }
 
   headline = @game.fashion().headline
-  passed_before = @game.belt.tallies.total()
   loop {
-    @step()
-    if @game.phase != 0 { continue }
+    invariant @game.seed == old @game.seed and @game.gate == old @game.gate
+    invariant @game.belt.tallies.total() == (old @game).belt.tallies.total() + skipped.size
+    invariant every past in skipped { is_quiet(old @game, past) }
+    invariant are_due(old @game, skipped)
+    invariant are_counted(old @game.belt.tallies, @game.belt.tallies, skipped)
+    invariant @game.recent == (old @game.recent + skipped).last_items(20)
+    invariant @license == old @license
+    invariant @license is none or @game.season() == (old @game).season()
 
-    last = @game.recent.last() else panic("an arrival has just passed")
+    last = @pass_arrival()
+    skipped.push(last)
     stop = skip_stop(not last.is_right(), @game.fashion().headline != headline, @card) else continue
-    skipped = @game.belt.tallies.total() - passed_before
     @picked = if last.is_right() { none } else { last }
     @is_paused = true
-    return @tell("Skipped {skipped.with_noun("arrival", "arrivals")} to {stop}.")
+    @tell("Skipped {skipped.size.with_noun("arrival", "arrivals")} to {stop}.")
+    return skipped
   }
 }
 

@@ -35,6 +35,8 @@ pub type Game {
     @belt.riders[place] == seasons.arrival_at(@seed, @belt.tallies.total() + place)
   }
 
+  claim @recent.size <= 20
+
 pub fn Game.new(seed: Int) -> Game {
   Game {
     seed,
@@ -70,7 +72,7 @@ pub spec fn has_run_one_step(before: Game, after: Game) -> Bool {
 }
 
 // The next arrival gets the gate's verdict, which is kept until 20 newer ones push it out.
-spec fn is_judged(before: Game, after: Game, sorted: Sorting) -> Bool {
+pub spec fn is_judged(before: Game, after: Game, sorted: Sorting) -> Bool {
   forgotten = Int(before.recent.size >= 20)
   sorted.arrival == seasons.arrival_at(before.seed, before.belt.tallies.total())
     and sorted.verdict == before.gate.judge(sorted.arrival.traits)
@@ -78,7 +80,7 @@ spec fn is_judged(before: Game, after: Game, sorted: Sorting) -> Bool {
 }
 
 // Its own tally goes up by one, and no other does.
-spec fn is_counted(before: Game, after: Game, sorted: Sorting) -> Bool {
+pub spec fn is_counted(before: Game, after: Game, sorted: Sorting) -> Bool {
   every kind: arrival.Kind, bin: gate.Bin {
     after.belt.tallies.of(kind, bin)
       == before.belt.tallies.of(kind, bin)

@@ -159,7 +159,7 @@ fn handle_keys(edit state: App) {
   if ui.is_pressed(:char('x')) { state.axes = state.axes.with_next_across() }
   if ui.is_pressed(:char('y')) { state.axes = state.axes.with_next_up() }
   if ui.is_pressed(:char('?')) { state.card = :help }
-  if ui.is_pressed(:char('f')) { state.fast_forward() }
+  if ui.is_pressed(:char('f')) { _ = state.fast_forward() }
   if ui.is_pressed(:char(' ')) { state.is_paused = not state.is_paused }
   if ui.is_pressed(:char('+')) or ui.is_pressed(:char('=')) { state.change_pace(1) }
   if ui.is_pressed(:char('-')) { state.change_pace(-1) }

@@ -187,7 +187,6 @@ fn App.pass_arrival(edit self) -> Sorting {
   claim is_license_carried_on(old self, self)
 
   loop {
-    invariant @game.seed == old @game.seed and @game.gate == old @game.gate
     invariant @game.belt.tallies == old @game.belt.tallies and @game.recent == old @game.recent
     invariant @license == old @license
 

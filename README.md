@@ -28,7 +28,7 @@ dials that say how much each trait counts. Keep its license for three years, and
      3 m Blueberry  ▄ 46  ▃ 32  ▆ 74  ▂ 22   130       ·· basket     ?? torn
      6 p Labrador   ▃ 41  ▅ 58  ▂ 16  ▅ 70   148       ~~ box        ×× wrong
      5 p Labrador   ▄ 48  ▅ 61  ▂ 15  ▅ 68   166       As set now: 18 of 20 right
-     ←→ pick  m mistake  1-8 shelve  rwsg/RWSG dials  Space pause  ? help  q quit
+     ←→/m pick  1-8 shelve  rwsg/RWSG dials  f skip  Space pause  ? help  q quit
 
 ## Playing
 It needs a terminal of at least 80 by 24. Nothing is saved.
@@ -50,6 +50,7 @@ swaps, and unused ones lapse. Dials are free. An inspector calls at the end of e
 | 1 to 8 | Swaps that arrival into a slot of the shelf. u undoes the last swap |
 | r w s g | Makes roundness, warmth, spots or wiggle count more. A capital makes it count less |
 | x y | Changes the traits on the map |
+| f | Skips to the next mistake or new headline, and pauses there. A mistake is picked |
 | Space + - | Pauses the belt, speeds it up or slows it down |
 | a n | From the closing card on, plays the same seed again, or a new one |
 | ? q | Shows the help, or quits |
@@ -61,6 +62,9 @@ where it would get something like a recent arrival wrong. Its digits are the she
 
 While you've picked an arrival that isn't on the shelf, each slot shows how "As set now" would change
 if it went there, such as `+2` or `-1`, in place of the slot's `✗` count.
+
+A skip is free, and each arrival goes where it would have gone had you waited. A season's card or a
+year's report stops it too. A notice says how many passed the gate, and why it stopped.
 
 You can see the examples that swayed the gate for the last 20 arrivals, and for a picked one for as
 long as it's picked. Pause the belt if you want longer to look.
@@ -79,11 +83,17 @@ drawn. They don't rule out a panic, except in undo, and they don't cover src/mai
 - A trait whose dial is at 0 never changes where an arrival goes, and nothing goes to the basket
   unless the shelf has at least two muffins.
 - A verdict is kept as it was given, with its voters, until 20 newer ones push it out. Swaps and dials
-  don't alter it. A pick is one of those verdicts, and is never altered either, and running the belt
-  doesn't move it. Which one each key picks is only tested.
+  don't alter it. A pick is one of those verdicts, and is never altered either, and waiting doesn't
+  move it. Which one each key picks is only tested, except for f.
 - An arrival that passes the gate adds one to the tally for what it was and where it went, and to no
-  other. The seed's arrivals pass in order, so none is skipped or counted twice, and nothing that the
+  other. The seed's arrivals pass in order, so none is missed or counted twice, and nothing that the
   player does changes what arrives. Swaps, dials and picks change no tally.
+- A skip never goes past a mistake or a change of headline. It passes the seed's next arrivals, and each
+  gets the verdict and the tally that waiting would have given it.
+- A skip passes at least one arrival, unless a card is up or the game is decided, when it does nothing.
+  It stops only at a mistake, a new headline or a card, and leaves the belt paused at the same pace. Its
+  last arrival is picked if it was a mistake, and otherwise nothing is. It costs no swap. That it always
+  ends, its notice and how far it walks the puppies are only tested.
 - Every puppy that's sent to the basket sets off for home. Each step of the belt brings it a step
   nearer or all the way, with nothing about it changed.
 - Running the belt never changes the shelf or the dials, even at the end of a year. Within a game, the
@@ -119,6 +129,8 @@ drawn. They don't rule out a panic, except in undo, and they don't cover src/mai
   The plain version shares the real game's arrivals, each season's choice of headline, and the
   report's stars and remarks, which have tests of their own. Keys do the same however quickly they're
   typed.
+- **Skipping.** Those games skip too, and check each skip's notice. A careful player who only ever
+  skips gets the same 600 verdicts as one who waits.
 - **The ending.** The closing card comes when the last puppy is home, and a and n start afresh from
   then on and not before. The line printed on quitting is about the latest game.
 - **The headlines.** The one on the screen goes with the next arrival's variety, whatever is picked.

@@ -74,8 +74,9 @@ is about the ones that are coming to the gate now, so it changes 16 arrivals int
 at the trait to trust, and the one to turn down if there is one.
 
 ## What's proved
-The proofs are about the game's state. But for where a mark goes on the map, they stop short of what's
-drawn. They don't rule out a panic, except in undo, and they don't cover src/main.stet.
+The proofs are about what each action, such as a swap or a skip, does to the game. That each key does
+the right action is only tested. So is everything that's drawn, except where a mark goes on the map.
+The proofs don't rule out a panic, except in undo, and they don't cover starting or quitting.
 
 - The gate's verdict is the majority of the three examples on its shelf that are nearest to the
   arrival, and it comes with those three. It's worked out from the arrival's traits, the shelf and
@@ -83,24 +84,26 @@ drawn. They don't rule out a panic, except in undo, and they don't cover src/mai
 - A trait whose dial is at 0 never changes where an arrival goes, and nothing goes to the basket
   unless the shelf has at least two muffins.
 - A verdict is kept as it was given, with its voters, until 20 newer ones push it out. Swaps and dials
-  don't alter it. A pick is one of those verdicts, and is never altered either, and waiting doesn't
-  move it. Which one each key picks is only tested, except for f.
+  don't alter it. A picked arrival keeps its verdict too, and stays picked while the belt runs. Which
+  arrival ←, → or m picks is only tested.
 - An arrival that passes the gate adds one to the tally for what it was and where it went, and to no
   other. The seed's arrivals pass in order, so none is missed or counted twice, and nothing that the
   player does changes what arrives. Swaps, dials and picks change no tally.
 - A skip never goes past a mistake or a change of headline. It passes the seed's next arrivals, and each
   gets the verdict and the tally that waiting would have given it.
-- A skip passes at least one arrival, unless a card is up or the game is decided, when it does nothing.
-  It stops only at a mistake, a new headline or a card, and leaves the belt paused at the same pace. Its
-  last arrival is picked if it was a mistake, and otherwise nothing is. It costs no swap. That it always
-  ends, its notice and how far it walks the puppies are only tested.
+- A skip does nothing once the game is decided, or while a card, such as the help or a report, is up.
+  Otherwise it passes at least one arrival, costs no swap, and leaves the belt paused at the same pace.
+  Its last arrival is picked if it was a mistake, and otherwise nothing is.
+- A skip stops only at a mistake, a new headline or a card. It's only tested that it always ends, never
+  runs past a card, gives the right notice and walks the puppies as far as waiting would.
 - Every puppy that's sent to the basket sets off for home. Each step of the belt brings it a step
   nearer or all the way, with nothing about it changed.
 - Running the belt never changes the shelf or the dials, even at the end of a year. Within a game, the
   screen changes the shelf only when 1 to 8 or u is pressed, and the dials only when one of their
-  letters is. That each key picks the right slot or dial is only tested.
-- A swap puts the chosen arrival in its slot and changes no other. Until the game is decided, undo puts
-  back what the last swap took away, however long ago that was.
+  letters is.
+- A swap puts the chosen arrival in its slot and changes no other. That the chosen one is your pick, or
+  else the newest, is only tested. Until the game is decided, undo puts back what the last swap took
+  away, however long ago that was. It can't go back to an earlier swap.
 - Each season gets its score as its 50th arrival passes, and the scores then add up to the two ✓
   tallies. Nothing alters a score later. The warnings, and a win or a loss, follow from the scores
   alone, by the rules above.
@@ -111,12 +114,11 @@ drawn. They don't rule out a panic, except in undo, and they don't cover src/mai
   it's decided and every puppy is home.
 - The drift moves no trait by more than 4 levels from one arrival to the next, in any year. That
   leaves out each arrival's own luck: its kind and variety, its scatter, and a season's wild trait.
-- The recipes and breeds that the headline is taken from always include the next arrival at the gate.
-  That it's drawn, what its words say, and that the names change after 16 arrivals are only tested.
-- Given the arrivals that the map is drawn from, its reading at a point is what the gate would do
-  with the nearest of them if that were moved there. A mark is put in the cell that its traits fall
-  in, the right way up. Choosing those arrivals and marks, painting the readings and telling a close
-  call are only tested.
+- Each headline belongs to two recipes and two breeds, and the next arrival at the gate is always one of
+  them. What the headline says, and that it changes 16 arrivals into a season, are only tested.
+- Each point of the map says what the gate would do with the nearest arrival, if that were moved there.
+  A mark is put in the cell that its traits fall in, the right way up. Which arrivals and marks the map
+  uses, and what counts as a close call, are only tested.
 
 ## What's only tested
 - **The keys and the screen.** Generated games, and three long ones in windows of different sizes, are

@@ -29,6 +29,18 @@ test "Ctrl-C isn't a success" {
   expect main() == 130
 }
 
+test "q asks first, and then y or Ctrl-C ends the game" {
+  run_as_written()
+  (answer, code) = each(("y", 0), ("\x03", 130))
+  Env.arguments = ["--seed", "1"]
+  Stdin.after(1s, "\r fff2q")
+  Stdin.after(2s, answer)
+  expect main() == code and Stdout.out.contains("Quit this game? It isn't saved.")
+  expect Stdout.out.ends_with(
+    "The gate got 23 of 25 right. For the same belt again, add --seed 1\n"
+  )
+}
+
 test "the terminal is put back after SIGTERM" {
   run_as_written()  // If the signal were lost, the program would rightly keep running.
   Signals.after(1s, :term)

@@ -1,5 +1,5 @@
 // Checks when q asks first, and that being asked costs the player nothing.
-import ./playing { Player }
+import ./playing { Player, left, right }
 
 const question = "Quit this game? It isn't saved."
 
@@ -61,4 +61,31 @@ test "q quits at once in a window that's too small, even if it had asked" {
   expect player.shows("Press q to quit.") and not player.session.has_quit()
   player.press("q")
   expect player.session.has_quit()
+}
+
+type Passed = Int where 1 <= it <= 200
+type Printable = u8 where ' ' <= it <= '~'
+
+// Whatever was being done, and whatever is typed after q, only y ends the game.
+test "q never ends a game that's under way, and Enter then loses nothing" (
+  seed: Int,
+  passed: Passed,
+  typed: List<Printable>,
+) {
+  var player = Player.new(seed: seed, is_endless: each(false, true))
+  player.skip_arrivals(passed)
+  player.press(each("", "?", " m", "m1", "ffff"))
+  if player.state.is_decided() { return }
+
+  screen = player.screen()
+  before = player.state
+  strays = typed.first_items(8).filter(key => key != 'y').map(key => "{Char(key)}")
+  for key in ["q", "q", left, right, "\x1b"] + strays {
+    player.press(key)
+    player.session.advance(2s)
+    expect player.shows(question) and not player.session.has_quit()
+  }
+
+  player.press("\r")
+  expect player.state == before and player.screen() == screen and not player.session.has_quit()
 }

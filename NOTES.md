@@ -23,6 +23,8 @@
 12. Once a game is decided, its tallies, shelf, dials and result never change.
 13. A skip never carries me past a mistake or a change of headline.
 14. Each skipped arrival goes where it would have gone had I waited.
+15. In a window that's large enough, q alone never ends a game that's under way, however often I press
+    it, and answering with Enter loses nothing.
 
 ## Other rules
 - A season is judged as its 50th arrival passes. Fewer right than its pass mark (35, 40 or 45, by the
@@ -75,4 +77,6 @@
 - The report gives one star from 70%, two from 80% and three from 90%.
 - The belt waits behind every card, and while the window is too small. If it was
   paused, it stays paused when the help is put away.
+- The question on quitting hides any card until it's answered. If the window becomes too small, q quits
+  at once even then, and otherwise the question is back when there's room.
 - Alt and a key does what Esc and then that key would, since a terminal sends the two alike.

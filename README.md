@@ -53,7 +53,8 @@ swaps, and unused ones lapse. Dials are free. An inspector calls at the end of e
 | f | Skips to the next mistake or new headline, and pauses there. A mistake is picked |
 | Space + - | Pauses the belt, speeds it up or slows it down |
 | a n | From the closing card on, plays the same seed again, or a new one |
-| ? q | Shows the help, or quits |
+| ? | Shows the help |
+| q | Quits. From the first arrival until the game is decided, it asks first: y quits, and Enter keeps playing |
 
 `m` is a muffin and `p` a puppy, and a capital is a mistake. Honesty is the share of the last 20
 arrivals that went to the right place. On the shelf, `✗4` marks an example that voted for 4 of their
@@ -62,6 +63,9 @@ where it would get something like a recent arrival wrong. Its digits are the she
 
 While you've picked an arrival that isn't on the shelf, each slot shows how "As set now" would change
 if it went there, such as `+2` or `-1`, in place of the slot's `✗` count.
+
+While q asks, the belt waits and other keys do nothing. It doesn't ask in a window that's too small, and
+Ctrl-C never does.
 
 A skip is free, and each arrival goes where it would have gone had you waited. A season's card or a
 year's report stops it too. A notice says how many passed the gate, and why it stopped.

@@ -25,6 +25,7 @@ pub type App {
   pub readonly license: License?,  // An endless game has none.
   this_year: Report = Report {},
   pub card: Card? = :help,
+  pub is_asking_to_quit: Bool = false,    // The question hides any card, which stays up behind it.
   pub readonly has_closed: Bool = false,  // Whether the closing card has come.
   pub readonly pace: Pace = :steady,
   pub is_paused: Bool = false,
@@ -109,6 +110,9 @@ pub fn App.rematch(self, seed: Int) -> App {
 }
 
 pub fn App.is_decided(self) -> Bool { @license is some(held) and held.outcome() is not none }
+
+// Whether quitting would throw a game away.
+pub fn App.is_under_way(self) -> Bool { @game.belt.tallies.total() > 0 and not @is_decided() }
 
 // It's none in an endless game, where swaps are free.
 pub fn App.swaps_left(self) -> Int? { @license?.swaps_left }

@@ -13,7 +13,8 @@ const width = 74
 const bar_width = 40
 
 pub type Rematch = same_seed | new_seed
-pub type Answer = put_away | play(Rematch)
+pub type Answer = put_away | quit | play(Rematch)
+pub type QuitAnswer = quit | keep_playing
 
 // What a card says that Enter does, and whether it also offers another game.
 pub data Footer { enter_help: Str, offers_rematch: Bool }
@@ -34,7 +35,22 @@ fn card(title: Str, footer: Footer, contents: fn()) -> Answer? {
     ui.label("")
     if ui.is_pressed(:enter, help: footer.enter_help) { answer = :put_away }
     if footer.offers_rematch and pressed_rematch() is some(choice) { answer = :play(choice) }
-    if ui.is_pressed(:char('q'), help: "quit") { ui.quit() }
+    if ui.is_pressed(:char('q'), help: "quit") { answer = :quit }
+    ui.key_help()
+  })
+
+  answer
+}
+
+// q is no answer, so that a doubled or held one can't end the game.
+pub fn ask_to_quit() -> QuitAnswer? {
+  var answer: QuitAnswer? = none
+  ui.dialog("quit", "Quit", () => {
+    ui.label("")
+    ui.label("Quit this game? It isn't saved.", style: look.strong)
+    ui.label("")
+    if ui.is_pressed(:char('y'), help: "quit") { answer = :quit }
+    if ui.is_pressed(:enter, help: "keep playing") { answer = :keep_playing }
     ui.key_help()
   })
 

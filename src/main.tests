@@ -12,12 +12,12 @@ with Env = FakeEnv.new(),
   Stdout, Console = FakeStdout.new(),
   Terminal = FakeTerminal.new()
 
-test "q quits, and the terminal is put back" {
-  // If the q were lost, the program would rightly keep running.
+test "q and y quit, and the terminal is put back" {
+  // If a key were lost, the program would rightly keep running.
   run_as_written()
   Env.arguments = ["--seed", "-7"]
   Stdin.after(1s, "\r")
-  Stdin.after(7s, "q")
+  Stdin.after(7s, "qy")
   expect main() == 0 and Terminal.mode is :normal
   expect Stdout.out.contains("12 swaps left")
   expect Stdout.out.ends_with("The gate got 3 of 3 right. For the same belt again, add --seed -7\n")
@@ -71,7 +71,7 @@ test "a key that comes hard after Esc isn't lost" {
   run_as_written()
   Stdin.after(1s, "\r")
   Stdin.after(4s, "\x1b3")
-  Stdin.after(5s, "q")
+  Stdin.after(5s, "qy")
   expect main() == 0 and Stdout.out.contains("Slot 3:")
 }
 
@@ -101,8 +101,8 @@ fn screen_after(keys: [Str], gap: Duration) -> Text {
   Stdin.after(1s, "\r")
   Stdin.after(7s, " ")
   for index, key in keys { Stdin.after(8s + gap * index, key) }
-  Stdin.after(10s, "q")
-  expect main() == 0
+  Stdin.after(10s, "\x03")  // q would cover part of the screen with its question.
+  expect main() == 130
 
   var terminal = tui.Pane.new(80, 24, 0)
   _ = terminal.push(Stdout.out.cut_bytes("\x1b[?1049l").0)  // That leaves the full screen.
@@ -122,7 +122,7 @@ test "a card stops the belt after a season, unless the game is endless" {
   is_endless = each(false, true)
   Env.arguments = if is_endless { ["--seed", "1", "--endless"] } else { ["--seed", "1"] }
   Stdin.after(1s, "\r++")
-  Stdin.after(22s, "q")
+  Stdin.after(22s, "qy")
   expect main() == 0
   expect Stdout.out.contains(" of {if is_endless { 52 } else { 50 }} right. For the same belt")
 }
@@ -130,11 +130,11 @@ test "a card stops the belt after a season, unless the game is endless" {
 test "the farewell is about the latest game" {
   set_time_limit(120s)
   run_as_written()
-  (key, score) = each(("\r", "121 of 200"), ("a", "2 of 2"), ("n", " of 2"))
+  (key, quit, score) = each(("\r", "q", "121 of 200"), ("a", "qy", "2 of 2"), ("n", "qy", " of 2"))
   Env.arguments = ["--seed", "1"]
   for season in 0..5 { Stdin.after(1s + 21s * season, "\r++") }
   Stdin.after(90s, key)
-  Stdin.after(91s, "q")
+  Stdin.after(91s, quit)
   expect main() == 0 and Stdout.out.contains("{score} right. For the same belt again")
   expect Stdout.out.ends_with("add --seed 1\n") == (key != "n")
 }

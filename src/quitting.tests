@@ -63,6 +63,16 @@ test "q quits at once in a window that's too small, even if it had asked" {
   expect player.session.has_quit()
 }
 
+test "q asks in a window that has only just become large enough" {
+  var player = Player.new()
+  player.press("fff")
+  player.session.resize((60, 10))
+  _ = player.screen()
+  player.session.resize((80, 24))
+  player.press("q")
+  expect player.shows(question) and not player.session.has_quit()
+}
+
 type Passed = Int where 1 <= it <= 200
 type Printable = u8 where ' ' <= it <= '~'
 

@@ -43,6 +43,13 @@ pub fn show(edit state: App) {
 
   claim state.game.belt == old state.game.belt or App.step called or App.rematch called
 
+  // In a window that's large enough, only y ends a game that's under way.
+  claim before ui.quit() {
+    last is_too_small returned true
+      or last App.is_under_way returned false
+      or ((old state).is_asking_to_quit and ui.is_pressed(:char('y')) returned true)
+  }
+
   if play(edit state) is some(choice) { state = state.rematch(seed_for(choice, state.game.seed)) }
 }
 
@@ -70,8 +77,9 @@ fn play(edit state: App) -> cards.Rematch? {
     // A game that has closed stays closed, however often this is called.
     invariant rematch is none or state.has_closed
 
-    if columns < min_columns or rows < min_rows {
+    if is_too_small(columns, rows) {
       ui.text("The belt is waiting for a window of {min_columns} by {min_rows}. Press q to quit.")
+      if ui.is_pressed(:char('q')) { ui.quit() }
       return
     }
 
@@ -81,9 +89,20 @@ fn play(edit state: App) -> cards.Rematch? {
       })
     })
 
+    if state.is_asking_to_quit {
+      match cards.ask_to_quit() {
+        some(:quit) => ui.quit()
+        some(:keep_playing) => state.is_asking_to_quit = false
+        none => {}
+      }
+
+      return
+    }
+
     if state.card is some(card) {
       match show_card(card, state) {
         some(:put_away) => state.put_card_away()
+        some(:quit) => quit_or_ask(edit state)
         some(:play(choice)) => rematch = choice
         none => {}
       }
@@ -101,8 +120,13 @@ fn play(edit state: App) -> cards.Rematch? {
     }
   })
 
-  if ui.is_pressed(:char('q')) { ui.quit() }
   rematch
+}
+
+fn is_too_small(columns: Int, rows: Int) -> Bool { columns < min_columns or rows < min_rows }
+
+fn quit_or_ask(edit state: App) {
+  if state.is_under_way() { state.is_asking_to_quit = true } else { ui.quit() }
 }
 
 fn show_card(card: app.Card, state: App) -> cards.Answer? {
@@ -163,6 +187,7 @@ fn handle_keys(edit state: App) {
   if ui.is_pressed(:char(' ')) { state.is_paused = not state.is_paused }
   if ui.is_pressed(:char('+')) or ui.is_pressed(:char('=')) { state.change_pace(1) }
   if ui.is_pressed(:char('-')) { state.change_pace(-1) }
+  if ui.is_pressed(:char('q')) { quit_or_ask(edit state) }
 }
 
 fn show_game(state: App, columns: Int, has_spare_rows: Bool) {

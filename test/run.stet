@@ -32,6 +32,8 @@ fn main() {
   terminal.add("1".bytes)
   wait_for(terminal, edit screen, "takes the place of Vanilla")
   terminal.add("q".bytes)
+  wait_for(terminal, edit screen, "Quit this game?")
+  terminal.add("y".bytes)
 
   // Read to the end, since it can't end while the terminal's buffer is full.
   while tasks.limit_waits(10s, () => terminal.next()) is not none {}

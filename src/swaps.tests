@@ -93,6 +93,52 @@ test "an endless game allows a thirteenth swap" {
   expect player.in_slot(2) == "Beagle 20"
 }
 
+// Its four traits, as the shelf shows them.
+fn Player.slot_levels(edit self, number: Int) -> List<Int> {
+  screen = @screen()
+  copy screen.lines()[8 + number].words().filter_map(word => word.to_int())[1..5]
+}
+
+// The 22nd arrival is in slot 2, and 25 have passed.
+fn just_swapped(is_endless: Bool = false) -> Player {
+  var player = paused_at(0, is_endless)
+  player.press("fff{left.repeat(3)}2")
+  expect player.in_slot(2) == "Lemon 22"
+  player
+}
+
+test "a doubled digit is refused for free, and undo still brings back what was there" {
+  is_endless = each(false, true)
+  var player = just_swapped(is_endless)
+  player.press("2")
+  expect player.shows("Slot 2 was just swapped. Pick an arrival to swap it again.")
+  expect player.shows("2 m Lemon") and player.slot_levels(2) == [36, 40, 49, 45]
+  expect is_endless or player.shows("11 swaps left")
+  player.press("u")
+  expect player.shows("2 m Vanilla") and player.slot_levels(2) == [83, 49, 27, 20]
+  expect is_endless or player.shows("12 swaps left")
+  player.press("2")
+  expect player.in_slot(2) == "Lemon 25" and player.slot_levels(2) == [40, 35, 42, 46]
+  expect is_endless or player.shows("11 swaps left")
+  player.press("2")
+  expect player.shows("That Lemon is already on the shelf.")
+}
+
+test "another slot, a pick or a new arrival lets the next swap through" {
+  (passing, keys, number, nth) = each((0, "3", 3, 25), (0, "m2", 2, 25), (1, "2", 2, 26))
+  var player = just_swapped()
+  player.skip_arrivals(passing)
+  player.press(keys)
+  expect player.in_slot(number).ends_with(" {nth}") and player.shows("10 swaps left")
+}
+
+test "a doubled digit that spends the last swap says that there are none left" {
+  var player = paused_at(20)
+  player.swap_twelve_times()
+  player.press("1")
+  expect player.shows("No swaps left.")
+}
+
 // This counts the changes to the shelf, and never asks the game how many swaps it has charged.
 test "hammering the keys gets 12 swaps a season, and no more" (seed: Int) {
   set_time_limit(120s)

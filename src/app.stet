@@ -371,6 +371,20 @@ pub fn App.swap_into(edit self, slot: Slot) {
   @tell("Slot {slot + 1}: {name} takes the place of {removed.variety}. Press u to undo.")
 }
 
+// Pressing a digit twice leaves the shelf, the swaps left and the undo as pressing it once does.
+// Nothing calls this. It's here for its claim, which compares two calls.
+pub fn is_doubled_digit_harmless(start: App, slot: Slot) -> Bool {
+  claim result
+
+  var once = copy start
+  once.swap_into(slot)
+  var twice = copy once
+  twice.swap_into(slot)
+  twice.game.gate == once.game.gate
+    and twice.license == once.license
+    and twice.last_swap == once.last_swap
+}
+
 fn no_swaps_notice(held: License, played: Game) -> Text {
   if held.is_last_season(played.belt.tallies) {
     return "No swaps left, and there won't be more: this is the last season."

@@ -25,6 +25,8 @@
 14. Each skipped arrival goes where it would have gone had I waited.
 15. In a window that's large enough, q alone never ends a game that's under way, however often I press
     it, and answering with Enter loses nothing.
+16. Pressing a digit twice, with no other key or arrival between, leaves the shelf, the swaps left and the
+    undo as pressing it once does.
 
 ## Other rules
 - A season is judged as its 50th arrival passes. Fewer right than its pass mark (35, 40 or 45, by the
@@ -33,6 +35,7 @@
 - Each season starts with 12 swaps. A refused swap is free, and undo gives one back only in the season
   that paid for it. With none left, 1 to 8 say when there will be more, whatever else is wrong with the
   swap. If the game is sure to end with this season, they say that instead.
+- "Slot 2 was just swapped" is the last of the refusals, so "already on the shelf" comes before it.
 - A pick that isn't on the shelf turns the slots' ✗ counts into what each swap would add to "As set
   now": green above 0 and red below. That's so even with no swaps left, or once the game is decided.
 - Warnings and swaps are in the title bar, which drops the game's name below 97 columns. The mistakes

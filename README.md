@@ -64,6 +64,9 @@ where it would get something like a recent arrival wrong. Its digits are the she
 While you've picked an arrival that isn't on the shelf, each slot shows how "As set now" would change
 if it went there, such as `+2` or `-1`, in place of the slot's `✗` count.
 
+With nothing picked, a digit is refused if the last swap filled that slot, hasn't been undone, and no
+arrival has passed since. That's free, and leaves the undo as it was. Pick an arrival to swap it again.
+
 While q asks, the belt waits and other keys do nothing. It doesn't ask in a window that's too small, and
 Ctrl-C never does.
 

@@ -16,7 +16,10 @@ pub table Pace | step_time: Duration {
   zoomies      | 50ms
 }
 
-pub data Swap { slot: Slot, removed: Arrival, season: Int }
+// `passed` is how many arrivals had passed the gate when it was made.
+pub data Swap { slot: Slot, removed: Arrival, passed: Int }
+
+fn Swap.season(self) -> Int { seasons.season_of(@passed) }
 
 pub type Card = help | season | report(Report) | closing
 
@@ -70,7 +73,7 @@ pub type App {
 
   // A swap that undo would give back has been paid for.
   claim if @last_swap is some(last) and @license is some(held) {
-    last.season < @game.season() or (last.season == @game.season() and held.swaps_left < 12)
+    last.season() < @game.season() or (last.season() == @game.season() and held.swaps_left < 12)
   }
 
   claim every method except [step, pass_arrival, fast_forward, swap_into, undo_swap] {
@@ -341,13 +344,20 @@ spec fn is_swap(before: Gate, after: Gate, slot: Slot, example: Arrival) -> Bool
 
 // Puts the chosen arrival in this slot, and goes back to following the belt.
 pub fn App.swap_into(edit self, slot: Slot) {
+  spec passed = (old @game).belt.tallies.total()
+  spec is_repeat = old @picked is none
+    and old @last_swap is some(last)
+    and last.slot == slot
+    and last.passed == passed
+
   // It goes in as what it really is, and the gate that undo would bring back is the one before.
   claim if not (old self).is_decided()
       and (old self).swaps_left() != 0
+      and not is_repeat
       and (old self).chosen() is some(past)
       and not (old @game).is_shelved(past.arrival) {
     is_swap(old @game.gate, @game.gate, slot, past.arrival)
-      and @last_swap == Swap { slot, removed: (old @game).gate.shelf[slot], season: @game.season() }
+      and @last_swap == Swap { slot, removed: (old @game).gate.shelf[slot], passed }
   } else {
     @game.gate == old @game.gate and @last_swap == old @last_swap
   }
@@ -362,13 +372,20 @@ pub fn App.swap_into(edit self, slot: Slot) {
 
   chosen = @chosen() else return @tell("Wait for an arrival to pass the gate, and then shelve it.")
   name = chosen.arrival.variety
-  removed =
-    @game.shelve(slot, chosen.arrival) else return @tell("That {name} is already on the shelf.")
+  if @game.is_shelved(chosen.arrival) { return @tell("That {name} is already on the shelf.") }
+  if @picked is none and @was_just_swapped(slot) {
+    return @tell("Slot {slot + 1} was just swapped. Pick an arrival to swap it again.")
+  }
 
+  removed = @game.shelve(slot, chosen.arrival) else panic("it isn't on the shelf")
   if edit @license is some(held) { held.spend_swap() }
-  @last_swap = Swap { slot, removed, season: @game.season() }
+  @last_swap = Swap { slot, removed, passed: @game.belt.tallies.total() }
   @picked = none
   @tell("Slot {slot + 1}: {name} takes the place of {removed.variety}. Press u to undo.")
+}
+
+fn App.was_just_swapped(self, slot: Slot) -> Bool {
+  @last_swap is some(last) and last.slot == slot and last.passed == @game.belt.tallies.total()
 }
 
 // Pressing a digit twice leaves the shelf, the swaps left and the undo as pressing it once does.
@@ -405,13 +422,13 @@ pub fn App.undo_swap(edit self) {
   // It gives a swap back only in the season that paid for it, and only once.
   claim @is_decided() or @last_swap is none
   claim if (old self).swaps_left() is some(had) {
-    @swaps_left() == had + Int(not @is_decided() and (old @last_swap)?.season == @game.season())
+    @swaps_left() == had + Int(not @is_decided() and (old @last_swap)?.season() == @game.season())
   }
 
   if @is_decided() { return }
   last = @last_swap.take() else return @tell("There's no swap to undo.")
   _ = @game.shelve(last.slot, last.removed) else panic("the shelf hasn't changed since that swap")
-  if last.season == @game.season() and edit @license is some(held) { held.refund_swap() }
+  if last.season() == @game.season() and edit @license is some(held) { held.refund_swap() }
   @tell("Slot {last.slot + 1}: {last.removed.variety} is back.")
 }
 

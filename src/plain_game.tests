@@ -52,6 +52,7 @@ pub data PlainGame {
   history: List<Passing> = [],  // every arrival so far, so an id is an index
   picked_id: Int? = none,
   shelf_before_swap: List<Arrival>? = none,
+  just_filled: Int? = none,      // the last swap's slot, until it's undone or an arrival passes
   swap_seasons: List<Int> = [],  // the season of every swap that hasn't been undone
   across: Int = 0,               // The indexes of the traits on the map.
   up: Int = 3,
@@ -171,6 +172,7 @@ pub fn PlainGame.make(edit self, move: Move) {
       @steps += steps
       while @history.size < @steps / 8 and not @is_over() {
         @history.push(@try_out(seasons.arrival_at(@seed, @history.size)))
+        @just_filled = none
       }
     }
     :skip => @skip()
@@ -191,7 +193,8 @@ pub fn PlainGame.make(edit self, move: Move) {
     }
     :follow_newest => @picked_id = none
     :shelve(slot) => if @chosen() is some(past) and not @shelf.has(past.arrival) {
-      if @swaps_left() == 0 { return }
+      if @swaps_left() == 0 or (@picked_id is none and @just_filled == slot) { return }
+      @just_filled = slot
       @swap_seasons.push(@history.size / 50)
       @shelf_before_swap = @shelf
       @shelf[slot] = past.arrival
@@ -199,6 +202,7 @@ pub fn PlainGame.make(edit self, move: Move) {
     }
     :undo => if @shelf_before_swap.take() is some(before) {
       @shelf = before
+      @just_filled = none
       _ = @swap_seasons.pop()
     }
     :turn_up(dial) => @dials[Int(dial)] = min(@dials[Int(dial)] + 1, 5)

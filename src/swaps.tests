@@ -40,7 +40,8 @@ fn Player.in_slot(self, number: Int) -> Text {
   "{example.variety} {example.id + 1}"
 }
 
-fn Player.swap_twelve_times(edit self) { @press("1{left}1".repeat(6)) }
+// It picks the newest arrival and the one before it in turn.
+fn Player.swap_twelve_times(edit self) { @press("{left}{right}1{left}1".repeat(6)) }
 
 test "a thirteenth swap is refused, undo gives one back, and a refused swap is free" {
   var player = paused_at(20)
@@ -122,6 +123,14 @@ test "a doubled digit is refused for free, and undo still brings back what was t
   expect is_endless or player.shows("11 swaps left")
   player.press("2")
   expect player.shows("That Lemon is already on the shelf.")
+}
+
+test "a doubled digit is refused on a running belt too, until the next arrival passes" {
+  var player = just_swapped()
+  player.press(" ")
+  player.wait(1600ms)
+  player.press("2")
+  expect player.state.game.phase == 7 and player.shows("Slot 2 was just swapped.")
 }
 
 test "another slot, a pick or a new arrival lets the next swap through" {

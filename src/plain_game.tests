@@ -51,6 +51,7 @@ pub data PlainGame {
   steps: Int = 0,               // These go on being counted after the belt has stopped for good.
   history: List<Passing> = [],  // every arrival so far, so an id is an index
   picked_id: Int? = none,
+  passed_at_m: Int? = none,  // how many had passed when m made the present pick, if it did
   shelf_before_swap: List<Arrival>? = none,
   just_filled: Int? = none,      // the last swap's slot, until it's undone or an arrival passes
   swap_seasons: List<Int> = [],  // the season of every swap that hasn't been undone
@@ -166,6 +167,8 @@ fn PlainGame.skip(edit self) {
 pub fn PlainGame.make(edit self, move: Move) {
   if move is :skip | :shelve(_) | :undo | :turn_up(_) | :turn_down(_) and @is_over() { return }
 
+  if move is :skip | :pick_older | :pick_newer | :follow_newest { @passed_at_m = none }
+
   recent_ids = @recent().map(past => past.arrival.id)
   match move {
     :run(steps) => {
@@ -188,8 +191,11 @@ pub fn PlainGame.make(edit self, move: Move) {
         @history[id].is_mistake() and not @shelf.has(@history[id].arrival)
       })
 
-      earlier = mistakes.filter(id => id < (@picked_id else 0))
-      @picked_id = earlier.max() else mistakes.max() else @picked_id
+      latest = mistakes.max() else return
+      goes_back = @passed_at_m is some(then) and not @history[then..].any(past => past.is_mistake())
+      earlier = mistakes.filter(id => goes_back and id < (@picked_id else 0))
+      @picked_id = earlier.max() else latest
+      @passed_at_m = @history.size
     }
     :follow_newest => @picked_id = none
     :shelve(slot) => if @chosen() is some(past) and not @shelf.has(past.arrival) {
@@ -199,6 +205,7 @@ pub fn PlainGame.make(edit self, move: Move) {
       @shelf_before_swap = @shelf
       @shelf[slot] = past.arrival
       @picked_id = none
+      @passed_at_m = none
     }
     :undo => if @shelf_before_swap.take() is some(before) {
       @shelf = before

@@ -15,6 +15,29 @@ test "the screen agrees with the plain game, whatever is played" (seed: Int, mov
   _ = play(seed, (80, 24), moves, is_endless: each(false, true))
 }
 
+// These make a pick, or change what m has to choose from.
+const pick_moves: List<Move> = [
+  :pick_mistake,
+  :pick_older,
+  :pick_newer,
+  :follow_newest,
+  :skip,
+  :run(8),
+  :shelve(0),
+  :undo,
+]
+
+// Mistakes are common by the 80th arrival, so there's usually an earlier one to pick wrongly.
+test "m picks what the plain game does, whatever came before it" (seed: Int, choices: List<u8>) {
+  var moves: List<Move> = [:run(400), :run(240)]
+  for pair in choices.first_items(8).chunks(2) {
+    for choice in pair { moves.push(pick_moves[choice % pick_moves.size]) }
+    moves.push(:pick_mistake)
+  }
+
+  _ = play(seed, (80, 24), moves, is_endless: true)
+}
+
 // Generated games are short. These go on until they're lost, or into their third year.
 test "the screen agrees with the plain game through a long game" {
   set_time_limit(120s)

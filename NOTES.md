@@ -57,6 +57,9 @@
   every dial at 0, the top three vote.
 - Only an arrival that has passed the gate can be shelved, as what it really is, and not in two slots
   at once. The shelf may be all of one kind.
+- m picks the latest mistake that isn't on the shelf, even if that's already picked. It goes back to an
+  earlier one only if m itself made the present pick and no mistake has passed since. After the earliest
+  comes the latest again.
 - A picked arrival stays picked while the belt runs on. Shelving it goes back to the newest.
 - A trait whose dial is at 0 is dimmed. A verdict is shown as it was given, with the gaps and the
   dimmed traits that it had then. A voter that has left its slot has a dash for a number.

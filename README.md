@@ -45,7 +45,7 @@ swaps, and unused ones lapse. Dials are free. An inspector calls at the end of e
 | Key | What it does |
 |-|-|
 | ← → | Picks a recent arrival, and shows the examples that swayed the gate |
-| m | Picks the latest mistake that isn't on the shelf, and then earlier ones |
+| m | Picks the latest mistake that isn't on the shelf. Press it again for earlier ones |
 | Esc | Goes back to following the newest arrival |
 | 1 to 8 | Swaps that arrival into a slot of the shelf. u undoes the last swap |
 | r w s g | Makes roundness, warmth, spots or wiggle count more. A capital makes it count less |

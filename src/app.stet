@@ -36,6 +36,7 @@ pub type App {
   // The arrival that the player has picked. It's a copy, so it stays picked however far the belt
   // runs on. While it's none, the screen follows the newest.
   pub readonly picked: Sorting? = none,
+  is_pick_from_m: Bool = false,  // Whether m made the pick, and no mistake has passed since.
   last_swap: Swap? = none,
   pub axes: Axes = Axes.new(),
   pub notice: Text = "",
@@ -60,6 +61,15 @@ pub type App {
   // The pick is a copy, so it needs a rule of its own: it's never altered, and never made up.
   claim every method {
     if @picked is some(past) { @picked == old @picked or @game.recent.has(past) }
+  }
+
+  // Any other pick, and any new mistake, makes m start again from the latest.
+  claim every method except [pick_mistake] {
+    if @is_pick_from_m {
+      old @is_pick_from_m
+        and @picked == old @picked
+        and mistakes_in(@game) == mistakes_in(old @game)
+    }
   }
 
   // Each season is judged once, as its 50th arrival passes. The scores then add up to the ✓
@@ -95,6 +105,10 @@ pub type App {
   }
 
   claim every method { @has_closed or not old @has_closed }
+
+spec fn mistakes_in(played: Game) -> Int {
+  played.belt.tallies.muffins_in_box + played.belt.tallies.puppies_in_basket
+}
 
 spec fn is_scored(held: License, counts: Tallies) -> Bool {
   unjudged = counts.muffins_in_basket + counts.puppies_in_box - held.scores.sum()
@@ -171,7 +185,11 @@ pub fn App.step(edit self) {
   for puppy in @game.step() { @last_home = puppy }
   if @game.phase != 0 { return }
 
-  if @game.recent.last() is some(sorted) { @this_year.add(sorted) }
+  if @game.recent.last() is some(sorted) {
+    @this_year.add(sorted)
+    if not sorted.is_right() { @is_pick_from_m = false }
+  }
+
   counts = @game.belt.tallies
   if counts.total() % season_length == 0 and edit @license is some(held) {
     held.judge_season(held.score_so_far(counts))
@@ -266,7 +284,7 @@ pub fn App.fast_forward(edit self) -> List<Sorting> {
     last = @pass_arrival()
     skipped.push(last)
     stop = skip_stop(not last.is_right(), @game.fashion().headline != headline, @card) else continue
-    @picked = if last.is_right() { none } else { last }
+    @pick(if last.is_right() { none } else { last })
     @is_paused = true
     @tell("Skipped {skipped.size.with_noun("arrival", "arrivals")} to {stop}.")
     return skipped
@@ -313,29 +331,45 @@ pub fn App.candidate(self) -> Arrival? {
   if @game.is_shelved(past.arrival) { none } else { past.arrival }
 }
 
-pub fn App.follow_newest(edit self) { @picked = none }
+// Every pick but m's is made here.
+fn App.pick(edit self, past: Sorting?) {
+  proved require if past is some(wanted) { past == @picked or @game.recent.has(wanted) }
+
+  @picked = past
+  @is_pick_from_m = false
+}
+
+pub fn App.follow_newest(edit self) { @pick(none) }
 
 pub fn App.pick_older(edit self) {
   current = @chosen() else return
-  @picked = @game.recent.last_where(past => past.arrival.id < current.arrival.id) else current
+  @pick(@game.recent.last_where(past => past.arrival.id < current.arrival.id) else current)
 }
 
 // Going past the newest arrival goes back to following the belt.
 pub fn App.pick_newer(edit self) {
   current = @picked else return
-  @picked = @game.recent.first_where(past => past.arrival.id > current.arrival.id)
+  @pick(@game.recent.first_where(past => past.arrival.id > current.arrival.id))
 }
 
-// Picks the latest mistake, then each one before it, and then the latest again. It passes over
-// those on the shelf, so that the player can pick and shelve one after another.
+// Picks the latest mistake. Pressed again, it picks each one before it, and then the latest again.
+// It passes over those on the shelf, so that the player can pick and shelve one after another.
 pub fn App.pick_mistake(edit self) {
+  claim if not old @is_pick_from_m {
+    @picked
+      == (@game.recent.last_where(
+        past => not past.is_right() and not @game.is_shelved(past.arrival)
+      ) else old @picked)
+  }
+
   mistakes = @game.recent.filter(past => not past.is_right() and not @game.is_shelved(past.arrival))
   earlier = mistakes.last_where(past => {
-    @picked is some(current) and past.arrival.id < current.arrival.id
+    @is_pick_from_m and @picked is some(current) and past.arrival.id < current.arrival.id
   })
 
   mistake = (earlier else mistakes.last()) else return @tell("There's no recent mistake to shelve.")
   @picked = mistake
+  @is_pick_from_m = true
 }
 
 spec fn is_swap(before: Gate, after: Gate, slot: Slot, example: Arrival) -> Bool {
@@ -380,7 +414,7 @@ pub fn App.swap_into(edit self, slot: Slot) {
   removed = @game.shelve(slot, chosen.arrival) else panic("it isn't on the shelf")
   if edit @license is some(held) { held.spend_swap() }
   @last_swap = Swap { slot, removed, passed: @game.belt.tallies.total() }
-  @picked = none
+  @follow_newest()
   @tell("Slot {slot + 1}: {name} takes the place of {removed.variety}. Press u to undo.")
 }
 

@@ -120,3 +120,35 @@ test "a and n do nothing before the closing card, in a first game or a second" {
     player.press("a")
   }
 }
+
+// The player presses only f, and Enter on each card, until the deciding one is showing.
+fn skipped_to_the_end(seed: Int) -> Player {
+  var player = Player.new(seed: seed)
+  player.press(" ")
+  while not player.shows("enter go on") {
+    player.press(if player.state.card is none { "f" } else { "\r" })
+  }
+
+  player
+}
+
+test "after a skip decides the game, the last puppy walks home by itself" {
+  var player = skipped_to_the_end(2)
+  player.press("\r")
+  expect player.shows("steady") and not player.shows("PAUSED") and not player.shows("You lost")
+  player.wait(6s)
+  expect player.shows("You lost") and player.shows("year 1 35 41 24 warning 29 warning 20 warning")
+}
+
+test "Space still pauses the last puppy, and the help doesn't lift that" {
+  var player = skipped_to_the_end(2)
+  player.press("\r")
+  player.wait(1s)
+  player.press(each(" ", " ?\r"))
+  waiting = player.state.game
+  player.wait(6s)
+  expect player.shows("PAUSED") and player.state.game == waiting and not player.shows("You lost")
+  player.press(" ")
+  player.wait(6s)
+  expect player.shows("You lost")
+}

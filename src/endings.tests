@@ -152,3 +152,32 @@ test "Space still pauses the last puppy, and the help doesn't lift that" {
   player.wait(6s)
   expect player.shows("You lost")
 }
+
+type PaceChange = Int where -1 <= it <= 2
+
+// With every dial at 0 the top three slots vote, and they hold muffins, so puppies are often still
+// walking at the end. The game is lost on autumn's card, or on the report if spring was passed.
+test "however a game is decided, Enter alone reaches its closing card" (
+  seed: Int,
+  notches: PaceChange,
+) {
+  var player = Player.new(seed: seed)
+  player.state.change_pace(notches)
+  player.skip_arrivals(each(0, 49))
+  player.press("RRWWSSGG")
+  last_keys = each("", "f", " f", " ?\r ")
+  while not player.state.is_decided() {
+    player.skip_arrivals(49 - player.sorted_count() % 50)
+    player.press(last_keys)
+    if player.state.card is none { player.skip_arrivals(1) }
+    player.press("\r")
+  }
+
+  // A walk takes 24 steps at most, and they come at the player's pace.
+  for _ in 0..24 {
+    player.session.advance(player.state.pace.step_time)
+    _ = player.screen()
+  }
+
+  expect player.shows("Every puppy is home safe.")
+}

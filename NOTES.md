@@ -27,6 +27,7 @@
     it, and answering with Enter loses nothing.
 16. Pressing a digit twice, with no other key or arrival between, leaves the shelf, the swaps left and the
     undo as pressing it once does.
+17. Unless I pause it, a decided game reaches its closing card with no key but Enter.
 
 ## Other rules
 - A season is judged as its 50th arrival passes. Fewer right than its pass mark (35, 40 or 45, by the
@@ -42,15 +43,14 @@
   to spare are above the tallies. Judging a season clears any notice, which could be out of date.
 - Once a game is decided, the title bar stays on its last season, and has the result in place of the
   swaps. 1 to 8, u, f and the dials then do nothing, and give no notice.
-- Space, the pace and the help still govern the last puppies' walk home. If none is walking, the
-  closing card comes as soon as the deciding card is put away. It comes only once.
+- Putting away the deciding card always lifts the pause. Space, the pace and the help still govern the
+  last puppies' walk home. If none is walking, the closing card comes at once. It comes only once.
 - a and n work on the closing card and ever after, on the help too. n never picks the seed just played.
   Both reset all but the pace, so the map's traits too.
 - A skip that only a card has stopped says "Skipped 3 arrivals to the end of the season.", or "of the
   year" at a report. If its last arrival was a mistake, it says and picks that as usual. The notice
   outlasts the card, and f does nothing on any card. With --endless, only a year's end has one.
-- Puppies walk home during a skip, as far as they would have in that time. A skip that decides the game
-  pauses it like any other, so the last puppies then wait for Space.
+- Puppies walk home during a skip, as far as they would have in that time.
 - A misdirected puppy goes home to the kennel, and doesn't ride again.
 - The gap between an arrival and an example is the difference in each trait (0 to 99) times its dial
   (0 to 5), added up. Of two examples with the same gap, the higher on the shelf votes first. So with

@@ -302,6 +302,8 @@ table skip_stop(is_mistake: Bool, has_new_headline: Bool, card: Card?) -> Text? 
 }
 
 pub fn App.put_card_away(edit self) {
+  // A skip may have decided the game, and its pause would leave the last puppies standing.
+  if @is_decided() and @card is some(:season | :report(_)) { @is_paused = false }
   @card = none
   @close_if_all_home()
 }

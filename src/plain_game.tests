@@ -177,6 +177,8 @@ pub fn PlainGame.make(edit self, move: Move) {
         @history.push(@try_out(seasons.arrival_at(@seed, @history.size)))
         @just_filled = none
       }
+
+      if @is_over() { @is_paused = false }  // The deciding card is put away as soon as it comes.
     }
     :skip => @skip()
     :pick_older => if @chosen() is some(current) {

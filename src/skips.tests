@@ -101,7 +101,11 @@ test "a skip stops at a card, and a second f doesn't get past it" {
   player.wait(4s)
   expect player.shows(title) and player.sorted_count() == from.round_up(50)
   player.press("\r")
-  expect player.shows(notice) and player.shows("PAUSED") and player.pick() is none
+  expect player.shows(notice) and player.pick() is none
+
+  // The report loses the licensed game, so putting it away lifts the pause.
+  is_lost = from == 198 and not is_endless
+  expect player.shows("license lost") == is_lost and player.shows("PAUSED") != is_lost
 }
 
 test "a mistake that ends a season counts toward it, and is picked behind its card" {
@@ -118,12 +122,11 @@ test "an endless game's skip runs on through the end of a season" {
   expect player.shows("Skipped 4 arrivals to a mistake.") and player.sorted_count() == 51
 }
 
-test "f does nothing in a decided game, and the last puppy waits for Space" {
+test "f does nothing in a decided game" {
   var player = paused_at(199, seed: 2)
   player.press("f\r")
-  player.wait(6s)
-  expect player.shows("PAUSED") and player.state.game.belt.strays.size == 1
-  for keys in [" ", "", "\r"] {  // Then comes the walk, the closing card, and looking back.
+  expect player.state.game.belt.strays.size == 1
+  for keys in ["", "", "\r"] {  // Then comes the walk, the closing card, and looking back.
     player.press(keys)
     before = player.state
     player.press("f")

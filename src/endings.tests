@@ -181,3 +181,26 @@ test "however a game is decided, Enter alone reaches its closing card" (
 
   expect player.shows("Every puppy is home safe.")
 }
+
+fn Player.last_line(edit self) -> Text {
+  screen = @screen()
+  screen.lines()[23].trim()
+}
+
+test "after a doubled Enter, the last line tells how to bring the closing card back" {
+  var player = skipped_to_the_end(1)
+  player.press("\r\r")
+  expect player.state.card is none
+  expect player.last_line()
+    == "Enter scores  ←→/m pick  xy map  a same seed again  n new seed  ? help  q quit"
+  player.press("\r")
+  expect player.shows("You lost") and player.shows("year 1 35 38 33 warning 24 warning 26 warning")
+  player.press("\r?\r")
+  expect player.state.card is none
+  player.press("\ra")
+  expect player.state == Player.new(seed: 1).state
+  player.press("\r")
+  expect player.state == Player.new(seed: 1).state
+  player.wait(2s)
+  expect player.sorted_count() == 1
+}

@@ -159,6 +159,29 @@ test "a careful player who only ever skips plays the same game as one who waits"
   expect screen.contains(if seed == 1 { "license won" } else { "license lost" })
 }
 
+test "a game that's lost in its last season has no party, however often its card is seen" {
+  set_time_limit(120s)
+  var player = Player.new(seed: 2), plain = PlainGame.new(2)
+  while not plain.is_over() {
+    for move in careful_moves(plain) + [:skip] {
+      plain.make(move)
+      make(edit player, move)
+    }
+
+    player.press("\r")
+  }
+
+  expect plain.judged().map(season => season.score)
+    == [44, 40, 40, 46, 43, 46, 39, 45, 47, 44, 47, 41]
+  player.wait(6s)
+  for _ in 0..2 {
+    expect_closing(player.frame(), plain)
+    expect player.shows("Three warnings, and the inspector takes the gate's license away.")
+    expect not player.shows("party") and not player.shows("LICENSED")
+    player.press("\r\r")
+  }
+}
+
 fn random_move(edit rng: random.Rng) -> Move {
   match rng.below(16) {
     0 => :pick_older

@@ -1,5 +1,5 @@
 // Plays games to their end, and beyond.
-import ./playing { Player, left }
+import ./playing { Player, left, right }
 
 // Nobody has tended this gate, and the report that loses the game is showing.
 fn neglected(seed: Int) -> Player {
@@ -203,4 +203,29 @@ test "after a doubled Enter, the last line tells how to bring the closing card b
   expect player.state == Player.new(seed: 1).state
   player.wait(2s)
   expect player.sorted_count() == 1
+}
+
+// These are all of the kinds of key that don't quit or start another game.
+const idle_keys = ["\r", "?", " ", left, right, "\x1b", "m", "1", "u", "f", "r", "x", "y", "+"]
+
+// The lines inside the card's border.
+fn Player.card_lines(edit self) -> List<Text> {
+  screen = @screen()
+  screen.lines().filter_map(line => line.split_text("│").list().get(1).map(inside => "{inside}"))
+}
+
+test "the closing card can be seen again, whatever has been pressed since" (choices: List<u8>) {
+  var player = neglected(each(1, 2))
+  player.press("\r")
+  while not player.state.has_closed { player.state.step() }
+  first_seen = player.card_lines()
+  expect first_seen.any(line => line.contains("Every puppy is home safe."))
+  for some_choices in choices.first_items(12).chunks(3) {
+    for choice in some_choices { player.press(idle_keys[choice % idle_keys.size]) }
+    if player.state.card is not none { player.press("\r") }
+    player.press("\r")
+    expect player.card_lines() == first_seen
+    player.press("\r")
+    expect player.state.card is none and player.last_line().starts_with("Enter ")
+  }
 }

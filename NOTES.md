@@ -27,7 +27,8 @@
     it, and answering with Enter loses nothing.
 16. Pressing a digit twice, with no other key or arrival between, leaves the shelf, the swaps left and the
     undo as pressing it once does.
-17. Unless I pause it, a decided game reaches its closing card with no key but Enter.
+17. Unless I pause it, a decided game reaches its closing card with no key but Enter, and I can always see
+    that card again until I quit or start another.
 
 ## Other rules
 - A season is judged as its 50th arrival passes. Fewer right than its pass mark (35, 40 or 45, by the
@@ -44,7 +45,8 @@
 - Once a game is decided, the title bar stays on its last season, and has the result in place of the
   swaps. 1 to 8, u, f and the dials then do nothing, and give no notice.
 - Putting away the deciding card always lifts the pause. Space, the pace and the help still govern the
-  last puppies' walk home. If none is walking, the closing card comes at once. It comes only once.
+  last puppies' walk home. If none is walking, the closing card comes at once.
+- Putting the closing card away clears any notice, so that the last line tells of Enter.
 - a and n work on the closing card and ever after, on the help too. n never picks the seed just played.
   Both reset all but the pace, so the map's traits too.
 - A skip that only a card has stopped says "Skipped 3 arrivals to the end of the season.", or "of the

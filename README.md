@@ -52,6 +52,7 @@ swaps, and unused ones lapse. Dials are free. An inspector calls at the end of e
 | x y | Changes the traits on the map |
 | f | Skips to the next mistake or new headline, and pauses there. A mistake is picked |
 | Space + - | Pauses the belt, speeds it up or slows it down |
+| Enter | Puts a card away. Once the closing card has come, it brings that back whenever no card is up |
 | a n | From the closing card on, plays the same seed again, or a new one |
 | ? | Shows the help |
 | q | Quits. From the first arrival until the game is decided, it asks first: y quits, and Enter keeps playing |

@@ -304,8 +304,15 @@ table skip_stop(is_mistake: Bool, has_new_headline: Bool, card: Card?) -> Text? 
 pub fn App.put_card_away(edit self) {
   // A skip may have decided the game, and its pause would leave the last puppies standing.
   if @is_decided() and @card is some(:season | :report(_)) { @is_paused = false }
+
+  // A notice would hide the line that says how to bring this card back.
+  if @card is some(:closing) { @notice.clear() }
   @card = none
   @close_if_all_home()
+}
+
+pub fn App.bring_back_closing_card(edit self) {
+  if @has_closed and @card is none { @card = :closing }
 }
 
 fn App.close_if_all_home(edit self) {

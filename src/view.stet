@@ -26,7 +26,9 @@ const columns_for_name = 97
 const notice_time = 3s
 const key_reminder = "←→/m pick  1-8 shelve  rwsg/RWSG dials  f skip  Space pause  ? help  q quit"
 const walking_reminder = "The game ends once every puppy is home.  Space pause  ? help  q quit"
-const closed_reminder = "←→ pick  m mistake  xy map  a same seed again  n new seed  ? help  q quit"
+
+const closed_reminder =
+  "Enter scores  ←→/m pick  xy map  a same seed again  n new seed  ? help  q quit"
 
 // This runs again after every key or timer, so it changes the state only inside a handler.
 pub fn show(edit state: App) {
@@ -183,6 +185,7 @@ fn handle_keys(edit state: App) {
   if ui.is_pressed(:char('x')) { state.axes = state.axes.with_next_across() }
   if ui.is_pressed(:char('y')) { state.axes = state.axes.with_next_up() }
   if ui.is_pressed(:char('?')) { state.card = :help }
+  if ui.is_pressed(:enter) { state.bring_back_closing_card() }
   if ui.is_pressed(:char('f')) { _ = state.fast_forward() }
   if ui.is_pressed(:char(' ')) { state.is_paused = not state.is_paused }
   if ui.is_pressed(:char('+')) or ui.is_pressed(:char('=')) { state.change_pace(1) }

@@ -213,15 +213,16 @@ fn play(seed: Int, size: (Int, Int), moves: [Move], is_endless: Bool = false) ->
     if has_report { expect_report(player.screen(), plain) }
     if has_judgment { expect_judgment(player.screen(), plain) }
     if has_report or has_judgment { player.press("\r") }
+    if move == :skip and plain.history.size > passed_before {
+      expect_skip(player.screen(), plain.history[passed_before..])
+    }
+
     if plain.has_closed() and not had_closed {
       expect_closing(player.frame(), plain)
       player.press("\r")
     }
 
     expect_screen(player.frame(), plain)
-    if move == :skip and plain.history.size > passed_before {
-      expect_skip(player.screen(), plain.history[passed_before..])
-    }
   }
 
   player.screen()

@@ -361,14 +361,17 @@ pub fn App.pick_newer(edit self) {
   @pick(@game.recent.first_where(past => past.arrival.id > current.arrival.id))
 }
 
+spec fn latest_mistake(played: Game) -> Sorting? {
+  played.recent.last_where(past => not past.is_right() and not played.is_shelved(past.arrival))
+}
+
 // Picks the latest mistake. Pressed again, it picks each one before it, and then the latest again.
 // It passes over those on the shelf, so that the player can pick and shelve one after another.
 pub fn App.pick_mistake(edit self) {
-  claim if not old @is_pick_from_m {
-    @picked
-      == (@game.recent.last_where(
-        past => not past.is_right() and not @game.is_shelved(past.arrival)
-      ) else old @picked)
+  claim if latest_mistake(@game) is some(latest) {
+    @picked == latest or old @is_pick_from_m
+  } else {
+    @picked == old @picked and @is_pick_from_m == old @is_pick_from_m
   }
 
   mistakes = @game.recent.filter(past => not past.is_right() and not @game.is_shelved(past.arrival))
@@ -438,6 +441,14 @@ pub fn is_doubled_digit_harmless(start: App, slot: Slot) -> Bool {
 
   var once = copy start
   once.swap_into(slot)
+
+  // Either the first press was refused, and so is the second, or it has just swapped this slot.
+  prove (once.game == start.game
+      and once.license == start.license
+      and once.picked == start.picked
+      and once.last_swap == start.last_swap)
+    or (once.picked is none and once.was_just_swapped(slot))
+
   var twice = copy once
   twice.swap_into(slot)
   twice.game.gate == once.game.gate

@@ -1,9 +1,5 @@
 # Notes
 
-## Open questions
-- Should a skip run on past the end of a season? The ticket names only mistakes and headlines as stops,
-  but the belt waits behind every card. So for now a season's card or a year's report stops it too.
-
 ## Rules that must always hold
 1. The gate copies the majority of the three examples on its shelf that are most like the arrival.
    It never peeks at what the arrival really is.

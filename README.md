@@ -67,24 +67,30 @@ if it went there, such as `+2` or `-1`, in place of the slot's `✗` count.
 
 With nothing picked, a digit is refused if the last swap filled that slot, hasn't been undone, and no
 arrival has passed since. That's free, and leaves the undo as it was. Pick an arrival to swap it again.
+Undo goes back one swap, even into an earlier season, and can't be redone.
 
-While q asks, the belt waits and other keys do nothing. It doesn't ask in a window that's too small, and
-Ctrl-C never does.
+While q asks, the belt waits and other keys do nothing. In a window that's too small, q quits at once.
+So does Ctrl-C, always.
 
 A skip is free, and each arrival goes where it would have gone had you waited. A season's card or a
-year's report stops it too. A notice says how many passed the gate, and why it stopped.
+year's report stops it too. A notice says how many passed the gate, and why it stopped. A skip can pass
+more than 20 arrivals, and then only the last 20 can be looked at.
 
 You can see the examples that swayed the gate for the last 20 arrivals, and for a picked one for as
 long as it's picked. Pause the belt if you want longer to look.
 
 It takes two examples to win a vote, and each season has two recipes and two breeds. The headline
 is about the ones that are coming to the gate now, so it changes 16 arrivals into a season. It hints
-at the trait to trust, and the one to turn down if there is one.
+at the trait to trust, and the one to turn down if there is one. It appears when the drift is half
+done, so its advice can take several arrivals to pay.
+
+Once the game is decided and you've put its card away, the last puppies walk home, even if the belt was
+paused. Then comes the closing card, with each season's score.
 
 ## What's proved
 The proofs are about what each action, such as a swap or a skip, does to the game. That each key does
 the right action is only tested. So is everything that's drawn, except where a mark goes on the map.
-The proofs don't rule out a panic, except in undo, and they don't cover starting or quitting.
+The proofs don't rule out a panic, except in undo, and they don't cover starting, Ctrl-C or signals.
 
 - The gate's verdict is the majority of the three examples on its shelf that are nearest to the
   arrival, and it comes with those three. It's worked out from the arrival's traits, the shelf and
@@ -92,8 +98,9 @@ The proofs don't rule out a panic, except in undo, and they don't cover starting
 - A trait whose dial is at 0 never changes where an arrival goes, and nothing goes to the basket
   unless the shelf has at least two muffins.
 - A verdict is kept as it was given, with its voters, until 20 newer ones push it out. Swaps and dials
-  don't alter it. A picked arrival keeps its verdict too, and stays picked while the belt runs. Which
-  arrival ←, → or m picks is only tested.
+  don't alter it. A picked arrival keeps its verdict too, and stays picked while the belt runs.
+- m picks the latest recent mistake that isn't on the shelf, unless m made the present pick and no mistake
+  has passed since. Which it picks then, and what ← and → pick, are only tested.
 - An arrival that passes the gate adds one to the tally for what it was and where it went, and to no
   other. The seed's arrivals pass in order, so none is missed or counted twice, and nothing that the
   player does changes what arrives. Swaps, dials and picks change no tally.
@@ -112,6 +119,10 @@ The proofs don't rule out a panic, except in undo, and they don't cover starting
 - A swap puts the chosen arrival in its slot and changes no other. That the chosen one is your pick, or
   else the newest, is only tested. Until the game is decided, undo puts back what the last swap took
   away, however long ago that was. It can't go back to an earlier swap.
+- The same swap twice in a row leaves the shelf, the swaps left and the undo as once does. With nothing
+  picked, the slot that the last swap filled is refused until that's undone or an arrival has passed.
+- While a game is under way in a window that's large enough, the screen quits only on y, and only if it
+  was asking. It's only tested which games and windows those are, that q asks, and that Enter loses nothing.
 - Each season gets its score as its 50th arrival passes, and the scores then add up to the two ✓
   tallies. Nothing alters a score later. The warnings, and a win or a loss, follow from the scores
   alone, by the rules above.
@@ -141,8 +152,11 @@ The proofs don't rule out a panic, except in undo, and they don't cover starting
   typed.
 - **Skipping.** Those games skip too, and check each skip's notice. A careful player who only ever
   skips gets the same 600 verdicts as one who waits.
-- **The ending.** The closing card comes when the last puppy is home, and a and n start afresh from
-  then on and not before. The line printed on quitting is about the latest game.
+- **The ending.** However a game is decided, Enter alone reaches the closing card, which comes when the
+  last puppy is home. Enter brings the same card back, whatever has been pressed since, and a and n start
+  afresh from then on and not before. The line printed on quitting is about the latest game.
+- **Quitting.** In generated games, with a card, the help or a pick up, q asks. Keys other than y and
+  Enter then do nothing, and Enter brings back the same game and the same screen.
 - **The headlines.** The one on the screen goes with the next arrival's variety, whatever is picked.
   Each of the nine names the one trait that tells its lookalikes apart as the one to trust, and its
   scrambled trait, if it has one, as the one to turn down.

@@ -140,6 +140,22 @@ test "after a skip decides the game, the last puppy walks home by itself" {
   expect player.shows("You lost") and player.shows("year 1 35 41 24 warning 29 warning 20 warning")
 }
 
+test "a losing report has its remark, and each of the last puppies is greeted by name" {
+  var player = skipped_to_the_end(2)
+  expect player.words_from("the year").contains(" 57% ")
+  expect player.shows("The inspector's muffin barked. Try fresher examples.")
+  expect player.shows("Biscuit is home safe (49)")
+
+  player.press("\r ")
+  player.wait(4s)
+  expect player.last_line()
+    == "The game ends once every puppy is home.  Space pause  ? help  q quit"
+  player.press(" ")
+  player.wait(6s)
+  expect player.shows("You lost") and player.shows("Bean is home safe (50)")
+  expect player.screen().contains("│ enter look back  a same seed again  n new seed  q quit  ")
+}
+
 test "Space still pauses the last puppy, and the help doesn't lift that" {
   var player = skipped_to_the_end(2)
   player.press("\r")
@@ -182,11 +198,6 @@ test "however a game is decided, Enter alone reaches its closing card" (
   expect player.shows("Every puppy is home safe.")
 }
 
-fn Player.last_line(edit self) -> Text {
-  screen = @screen()
-  screen.lines()[23].trim()
-}
-
 test "after a doubled Enter, the last line tells how to bring the closing card back" {
   var player = skipped_to_the_end(1)
   player.press("\r\r")
@@ -207,12 +218,6 @@ test "after a doubled Enter, the last line tells how to bring the closing card b
 
 // These are all of the kinds of key that don't quit or start another game.
 const idle_keys = ["\r", "?", " ", left, right, "\x1b", "m", "1", "u", "f", "r", "x", "y", "+"]
-
-// The lines inside the card's border.
-fn Player.card_lines(edit self) -> List<Text> {
-  screen = @screen()
-  screen.lines().filter_map(line => line.split_text("│").list().get(1).map(inside => "{inside}"))
-}
 
 test "the closing card can be seen again, whatever has been pressed since" (choices: List<u8>) {
   var player = neglected(each(1, 2))

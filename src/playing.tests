@@ -59,6 +59,19 @@ pub fn Player.shows(edit self, words: Str) -> Bool {
   @screen().words().list().join(" ").contains(words)
 }
 
+// It has the notice, or else the keys.
+pub fn Player.last_line(edit self) -> Text {
+  screen = @screen()
+  lines = screen.lines()
+  lines[lines.size - 1].trim()
+}
+
+// The lines inside the card's border.
+pub fn Player.card_lines(edit self) -> List<Text> {
+  screen = @screen()
+  screen.lines().filter_map(line => line.split_text("│").list().get(1).map(inside => "{inside}"))
+}
+
 // What each slot shows after its age.
 pub fn Player.slot_notes(edit self) -> List<Text> {
   screen = @screen()

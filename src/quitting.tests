@@ -63,6 +63,20 @@ test "q quits at once in a window that's too small, even if it had asked" {
   expect player.session.has_quit()
 }
 
+test "the question can't be answered in a window that's too small, and is back when there's room" {
+  var player = Player.new()
+  player.press(" fff2q")
+  asked = player.state
+  player.session.resize((60, 10))
+  player.press("y\r")
+  expect player.state == asked and not player.shows(question) and not player.session.has_quit()
+  player.session.resize((80, 24))
+  expect player.shows(question)
+  player.press("\r")
+  expect player.shows("PAUSED") and player.sorted_count() == 25 and player.shows("11 swaps left")
+  expect not player.shows(question)
+}
+
 test "q asks in a window that has only just become large enough" {
   var player = Player.new()
   player.press("fff")

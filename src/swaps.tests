@@ -25,6 +25,14 @@ test "a pick shows what each swap would gain, and the swap gains just that" {
   expect player.state.swaps_left() == 11
 }
 
+test "a swap and its undo each say what has changed" {
+  var player = paused_at(0)
+  player.press("fff2")
+  expect player.last_line() == "Slot 2: Lemon takes the place of Vanilla. Press u to undo."
+  player.press("u")
+  expect player.last_line() == "Slot 2: Vanilla is back."
+}
+
 test "there are no gains while following the newest, or for a pick that's on the shelf" {
   var player = paused_at(27)
   expect player.shows_blame()

@@ -24,6 +24,17 @@ test "+ and - change the pace, as far as each end" {
   expect player.screen().contains("zoomies") and player.sorted_count() == 5
 }
 
+test "at the gentle pace, the third arrival passes in the tenth second" {
+  var player = Player.new()
+  player.press(" ")
+  player.press("- ")
+  expect player.screen().lines()[0].contains("gentle")
+  player.wait(9s)
+  expect player.sorted_count() == 2
+  player.wait(1s)
+  expect player.sorted_count() == 3
+}
+
 test "the screen shows each tally in its own place" {
   var player = Player.new()
   player.skip_arrivals(150)
@@ -73,6 +84,15 @@ test "a trait's letter turns its dial up, and the capital turns it down" {
   player.press("rWsssssGGGG")
   expect player.shown_dials() == "●●●·· ●···· ●●●●● ·····"
   expect player.state.game.gate.weights == [3, 1, 5, 0]
+}
+
+test "the shelf's headings underline each dial's letter, and no other" {
+  var player = Player.new()
+  player.press(" ")
+  headings =
+    player.frame().runs()[7].map(run => if run.style.underline { "[{run.text}]" } else { run.text })
+  line = headings.join("")
+  expect line.contains(" [r]ound [w]arm  [s]pots wi[g]gle ") and line.count("[") == 4
 }
 
 test "the shelf shows each example's traits" {
@@ -298,6 +318,15 @@ test "the help explains the slots' numbers, and the goal and the swaps unless it
   for words in ["license", "to win.", "warning", "12 swaps a"] {
     expect screen.contains(words) != is_endless
   }
+}
+
+test "the help gives the license's numbers" {
+  var player = Player.new()
+  player.press(" ?")
+  goal = "Keep the gate's license for 3 years to win. A season needs 35 of 50 right (40 in year 2, "
+    + "45 in year 3), or earns a warning. 48 clears one. Hold 3 and you lose. You get 12 swaps a "
+    + "season, and unused ones lapse."
+  expect player.card_lines().join(" ").words().list().join(" ").contains(goal)
 }
 
 test "the help leaves the title bar in view" {

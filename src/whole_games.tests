@@ -159,6 +159,35 @@ test "a careful player who only ever skips plays the same game as one who waits"
   expect screen.contains(if seed == 1 { "license won" } else { "license lost" })
 }
 
+test "a careful player has a fair first year, and a party at the end" {
+  set_time_limit(120s)
+  var player = Player.new(), plain = PlainGame.new(1)
+  while not plain.is_over() {
+    for move in careful_moves(plain) + [:skip] {
+      plain.make(move)
+      make(edit player, move)
+    }
+
+    if plain.history.size == 200 {
+      expect player.words_from("the year").contains(" 87% ")
+      expect player.shows("A fair year. Only a few customers were licked by their breakfast.")
+    }
+
+    player.press("\r")
+  }
+
+  player.wait(6s)
+  for words in [
+    "You won!",
+    "LICENSED FOR LIFE!",
+    "Hip, hip, woof!",
+    "Three years of honest sorting! The bakery throws the kennel a party.",
+    "│ mark spring summer autumn winter │",
+  ] {
+    expect player.shows(words)
+  }
+}
+
 test "a game that's lost in its last season has no party, however often its card is seen" {
   set_time_limit(120s)
   var player = Player.new(seed: 2), plain = PlainGame.new(2)

@@ -9,6 +9,8 @@ import ./report { Report, year_length }
 import ./seasons { season_length }
 import ./tallies { Tallies }
 
+part app/picks
+
 pub table Pace | step_time: Duration {
   gentle       | 400ms
   steady       | 220ms
@@ -33,10 +35,7 @@ pub type App {
   pub readonly pace: Pace = :steady,
   pub is_paused: Bool = false,
   pub readonly last_home: Arrival? = none,
-  // The arrival that the player has picked. It's a copy, so it stays picked however far the belt
-  // runs on. While it's none, the screen follows the newest.
-  pub readonly picked: Sorting? = none,
-  is_pick_from_m: Bool = false,  // Whether m made the pick, and no mistake has passed since.
+  pub readonly pick: Pick = :newest,
   last_swap: Swap? = none,
   pub axes: Axes = Axes.new(),
   pub notice: Text = "",
@@ -60,15 +59,15 @@ pub type App {
 
   // The pick is a copy, so it needs a rule of its own: it's never altered, and never made up.
   claim every method {
-    if @picked is some(past) { @picked == old @picked or @game.recent.has(past) }
+    if @pick.sorting() is some(past) {
+      @pick.sorting() == (old @pick).sorting() or @game.recent.has(past)
+    }
   }
 
   // Any other pick, and any new mistake, makes m start again from the latest.
   claim every method except [pick_mistake] {
-    if @is_pick_from_m {
-      old @is_pick_from_m
-        and @picked == old @picked
-        and mistakes_in(@game) == mistakes_in(old @game)
+    if @pick is :from_m(_) {
+      @pick == old @pick and mistakes_in(@game) == mistakes_in(old @game)
     }
   }
 
@@ -174,7 +173,7 @@ pub fn App.step(edit self) {
     @last_home == old @last_home
   }
 
-  claim @picked == old @picked
+  claim @pick.sorting() == (old @pick).sorting()
   claim is_license_carried_on(old self, self)
 
   if @is_decided() {
@@ -187,7 +186,7 @@ pub fn App.step(edit self) {
 
   if @game.recent.last() is some(sorted) {
     @this_year.add(sorted)
-    if not sorted.is_right() { @is_pick_from_m = false }
+    if not sorted.is_right() { @pick.note_mistake() }
   }
 
   counts = @game.belt.tallies
@@ -262,7 +261,7 @@ pub fn App.fast_forward(edit self) -> List<Sorting> {
     @game.phase == 0
       and @is_paused
       and (not is_quiet(old @game, last) or @card is not none)
-      and @picked == if last.is_right() { none } else { last }
+      and @pick.sorting() == if last.is_right() { none } else { last }
   } else {
     self == old self
   }
@@ -284,7 +283,7 @@ pub fn App.fast_forward(edit self) -> List<Sorting> {
     last = @pass_arrival()
     skipped.push(last)
     stop = skip_stop(not last.is_right(), @game.fashion().headline != headline, @card) else continue
-    @pick(if last.is_right() { none } else { last })
+    @pick = if last.is_right() { :newest } else { :held(last) }
     @is_paused = true
     @tell("Skipped {skipped.size.with_noun("arrival", "arrivals")} to {stop}.")
     return skipped
@@ -331,59 +330,6 @@ pub fn App.change_pace(edit self, notches: Int) {
   if Pace.all.get(Int(@pace) + notches) is some(pace) { @pace = pace }
 }
 
-// The arrival that the screen explains.
-pub fn App.chosen(self) -> Sorting? { @picked else @game.recent.last() }
-
-// The arrival that the player is weighing up: one that's picked, and isn't on the shelf.
-pub fn App.candidate(self) -> Arrival? {
-  past = try @picked
-  if @game.is_shelved(past.arrival) { none } else { past.arrival }
-}
-
-// Every pick but m's is made here.
-fn App.pick(edit self, past: Sorting?) {
-  proved require if past is some(wanted) { past == @picked or @game.recent.has(wanted) }
-
-  @picked = past
-  @is_pick_from_m = false
-}
-
-pub fn App.follow_newest(edit self) { @pick(none) }
-
-pub fn App.pick_older(edit self) {
-  current = @chosen() else return
-  @pick(@game.recent.last_where(past => past.arrival.id < current.arrival.id) else current)
-}
-
-// Going past the newest arrival goes back to following the belt.
-pub fn App.pick_newer(edit self) {
-  current = @picked else return
-  @pick(@game.recent.first_where(past => past.arrival.id > current.arrival.id))
-}
-
-spec fn latest_mistake(played: Game) -> Sorting? {
-  played.recent.last_where(past => not past.is_right() and not played.is_shelved(past.arrival))
-}
-
-// Picks the latest mistake. Pressed again, it picks each one before it, and then the latest again.
-// It passes over those on the shelf, so that the player can pick and shelve one after another.
-pub fn App.pick_mistake(edit self) {
-  claim if latest_mistake(@game) is some(latest) {
-    @picked == latest or old @is_pick_from_m
-  } else {
-    @picked == old @picked and @is_pick_from_m == old @is_pick_from_m
-  }
-
-  mistakes = @game.recent.filter(past => not past.is_right() and not @game.is_shelved(past.arrival))
-  earlier = mistakes.last_where(past => {
-    @is_pick_from_m and @picked is some(current) and past.arrival.id < current.arrival.id
-  })
-
-  mistake = (earlier else mistakes.last()) else return @tell("There's no recent mistake to shelve.")
-  @picked = mistake
-  @is_pick_from_m = true
-}
-
 spec fn is_swap(before: Gate, after: Gate, slot: Slot, example: Arrival) -> Bool {
   after.shelf[..] == before.shelf.with_item_at(slot, example)
 }
@@ -391,7 +337,7 @@ spec fn is_swap(before: Gate, after: Gate, slot: Slot, example: Arrival) -> Bool
 // Puts the chosen arrival in this slot, and goes back to following the belt.
 pub fn App.swap_into(edit self, slot: Slot) {
   spec passed = (old @game).belt.tallies.total()
-  spec is_repeat = old @picked is none
+  spec is_repeat = old @pick is :newest
     and old @last_swap is some(last)
     and last.slot == slot
     and last.passed == passed
@@ -419,7 +365,7 @@ pub fn App.swap_into(edit self, slot: Slot) {
   chosen = @chosen() else return @tell("Wait for an arrival to pass the gate, and then shelve it.")
   name = chosen.arrival.variety
   if @game.is_shelved(chosen.arrival) { return @tell("That {name} is already on the shelf.") }
-  if @picked is none and @was_just_swapped(slot) {
+  if @pick is :newest and @was_just_swapped(slot) {
     return @tell("Slot {slot + 1} was just swapped. Pick an arrival to swap it again.")
   }
 
@@ -445,9 +391,9 @@ pub fn is_doubled_digit_harmless(start: App, slot: Slot) -> Bool {
   // Either the first press was refused, and so is the second, or it has just swapped this slot.
   prove (once.game == start.game
       and once.license == start.license
-      and once.picked == start.picked
+      and once.pick == start.pick
       and once.last_swap == start.last_swap)
-    or (once.picked is none and once.was_just_swapped(slot))
+    or (once.pick is :newest and once.was_just_swapped(slot))
 
   var twice = copy once
   twice.swap_into(slot)

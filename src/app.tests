@@ -53,7 +53,7 @@ test "a swap shelves the picked arrival, and undo brings back what was there" {
   before = state.game.gate
   state.pick_older()
   state.swap_into(6)
-  expect state.game.gate.shelf[6].id == 3 and state.picked is none
+  expect state.game.gate.shelf[6].id == 3 and state.pick is :newest
   state.undo_swap()
   expect state.game.gate == before
   state.undo_swap()

@@ -18,7 +18,7 @@ fn Player.tallies(edit self) -> List<Int> {
 
 // The first arrival is 1.
 fn Player.pick(self) -> Text? {
-  @state.picked.map(past => "{past.arrival.variety} {past.arrival.id + 1}")
+  @state.pick.sorting().map(past => "{past.arrival.variety} {past.arrival.id + 1}")
 }
 
 test "f skips to a new headline, and then to a mistake, which it picks" {
@@ -59,7 +59,7 @@ test "a skip pauses a running belt, keeps its pace and drops the old pick" {
   var player = Player.new()
   player.wait(18s)
   player.press(left)
-  expect player.sorted_count() == 10 and player.state.picked?.arrival.id == 8
+  expect player.sorted_count() == 10 and player.state.pick.sorting()?.arrival.id == 8
   player.press("f")
   expect player.shows("Skipped 6 arrivals to a new headline.")
   expect player.pick() is none and player.shows("▸ p Chihuahua")
@@ -113,7 +113,8 @@ test "a mistake that ends a season counts toward it, and is picked behind its ca
   player.press("f")
   expect player.shows("38 of 50 right in spring") and player.shows("enter back to the paused belt")
   player.press("\r")
-  expect player.shows("Skipped 1 arrival to a mistake.") and player.state.picked?.arrival.id == 49
+  expect player.shows("Skipped 1 arrival to a mistake.")
+    and player.state.pick.sorting()?.arrival.id == 49
 }
 
 test "an endless game's skip runs on through the end of a season" {

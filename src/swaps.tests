@@ -17,7 +17,8 @@ fn Player.shows_blame(edit self) -> Bool {
 test "a pick shows what each swap would gain, and the swap gains just that" {
   var player = paused_at(27)
   player.press("m")
-  expect player.state.picked?.arrival.id == 24 and player.words_from("▸").starts_with("m Lemon")
+  expect player.state.pick.sorting()?.arrival.id == 24
+    and player.words_from("▸").starts_with("m Lemon")
   expect player.words_from("As set now:") == "18 of 20 right"
   expect player.slot_notes() == ["+1", "+2", "-1", "+1", "0", "0", "-1", "-1"]
   player.press("2")
@@ -39,7 +40,7 @@ test "there are no gains while following the newest, or for a pick that's on the
   player.press("{left}{right}")  // This picks the newest.
   expect player.slot_notes().all(note => note.to_int() is not none)
   player.press("1{left}{right}")
-  expect player.state.picked is not none and player.shows_blame()
+  expect player.state.pick.sorting() is not none and player.shows_blame()
 }
 
 // The first slot is 1, and so is the first arrival.
@@ -71,9 +72,9 @@ test "with no swaps left, a digit says so and keeps the pick, on the shelf or no
   var player = paused_at(20)
   player.swap_twelve_times()
   player.press(left.repeat(each(1, 2)))
-  picked = player.state.picked
+  picked = player.state.pick
   player.press("{each(1..=8)}")
-  expect player.screen().contains("No swaps left.") and player.state.picked == picked
+  expect player.screen().contains("No swaps left.") and player.state.pick == picked
 }
 
 test "no more swaps are promised in a game that's sure to be lost first" {

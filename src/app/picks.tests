@@ -1,10 +1,10 @@
 // Checks which mistake m picks.
-import ./playing { Player, right }
+import ../playing { Player, right }
 
 // The first arrival is 1.
 fn Player.pick_after(edit self, keys: Str) -> Int? {
   @press(keys)
-  @state.picked.map(past => past.arrival.id + 1)
+  @state.pick.sorting().map(past => past.arrival.id + 1)
 }
 
 test "m picks the latest mistake, whatever a skip had picked, and then goes back" {

@@ -1,6 +1,6 @@
 // Checks what the player is shown before a swap, and what a swap costs.
 import random
-import ./playing { Player, left, right }
+import ../playing { Player, left, right }
 
 fn paused_at(passed: Int, is_endless: Bool = false) -> Player {
   var player = Player.new(is_endless: is_endless)

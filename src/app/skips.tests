@@ -1,7 +1,6 @@
 // Checks where f stops, and what the player is shown there.
 import extra/term_ui as ui
-import ./app { App }
-import ./playing { Player, left }
+import ../playing { Player, left }
 
 fn paused_at(passed: Int, seed: Int = 1, is_endless: Bool = false) -> Player {
   var player = Player.new(seed: seed, is_endless: is_endless)
@@ -17,7 +16,7 @@ fn Player.tallies(edit self) -> List<Int> {
 }
 
 // The first arrival is 1.
-fn Player.pick(self) -> Text? {
+fn Player.picked(self) -> Text? {
   @state.pick.sorting().map(past => "{past.arrival.variety} {past.arrival.id + 1}")
 }
 
@@ -26,17 +25,17 @@ test "f skips to a new headline, and then to a mistake, which it picks" {
   player.press("f")
   expect player.shows("Skipped 16 arrivals to a new headline.")
   expect player.screen().lines()[1].starts_with(" Sun and showers")
-  expect player.tallies() == [9, 0, 0, 7] and player.pick() is none
+  expect player.tallies() == [9, 0, 0, 7] and player.picked() is none
   player.press("f")
   expect player.shows("Skipped 6 arrivals to a mistake.") and player.shows("14 mistakes to spare")
-  expect player.tallies() == [10, 0, 1, 11] and player.pick() == "Lemon 22"
+  expect player.tallies() == [10, 0, 1, 11] and player.picked() == "Lemon 22"
   expect player.slot_notes() == ["0", "+1", "-1", "0", "-1", "-1", "-1", "-1"]
 }
 
 test "a skip is free, and the swap before it can still be undone" {
   var player = paused_at(0)
   for _ in 0..3 { player.press("f") }
-  expect player.pick() == "Lemon 25"
+  expect player.picked() == "Lemon 25"
   for key in ["2", "f"] { player.press(key) }
   expect player.shows("Skipped 4 arrivals to a mistake.") and player.shows("11 swaps left")
   expect player.tallies() == [12, 0, 3, 14]
@@ -52,7 +51,7 @@ test "a skip goes by the dials as they're set now" {
   var player = paused_at(0)
   player.press("fsssWWf")
   expect player.shows("Skipped 1 arrival to a mistake.")
-  expect player.pick() == "Pug 17" and player.tallies() == [9, 1, 0, 7]
+  expect player.picked() == "Pug 17" and player.tallies() == [9, 1, 0, 7]
 }
 
 test "a skip pauses a running belt, keeps its pace and drops the old pick" {
@@ -62,7 +61,7 @@ test "a skip pauses a running belt, keeps its pace and drops the old pick" {
   expect player.sorted_count() == 10 and player.state.pick.sorting()?.arrival.id == 8
   player.press("f")
   expect player.shows("Skipped 6 arrivals to a new headline.")
-  expect player.pick() is none and player.shows("▸ p Chihuahua")
+  expect player.picked() is none and player.shows("▸ p Chihuahua")
   expect player.slot_notes().all(note => note.is_empty())
   player.wait(5s)
   expect player.shows("PAUSED") and player.sorted_count() == 16
@@ -75,7 +74,7 @@ test "a skip can stop for a mistake and a new headline at once" {
   var player = paused_at(0, seed: 8)
   for (passed, variety) in [(13, "Blueberry"), (15, "Labrador"), (16, "Blueberry")] {
     player.press("f")
-    expect player.sorted_count() == passed and player.pick() == "{variety} {passed}"
+    expect player.sorted_count() == passed and player.picked() == "{variety} {passed}"
   }
 
   expect player.shows("Skipped 1 arrival to a mistake and a new headline.")
@@ -86,7 +85,7 @@ test "f works in an endless game" {
   var player = paused_at(55, is_endless: true)
   player.press("f")
   expect player.shows("Skipped 10 arrivals to a mistake.")
-  expect player.pick() == "Pug 65" and player.tallies() == [18, 4, 11, 32]
+  expect player.picked() == "Pug 65" and player.tallies() == [18, 4, 11, 32]
 }
 
 test "a skip stops at a card, and a second f doesn't get past it" {
@@ -101,7 +100,7 @@ test "a skip stops at a card, and a second f doesn't get past it" {
   player.wait(4s)
   expect player.shows(title) and player.sorted_count() == from.round_up(50)
   player.press("\r")
-  expect player.shows(notice) and player.pick() is none
+  expect player.shows(notice) and player.picked() is none
 
   // The report loses the licensed game, so putting it away lifts the pause.
   is_lost = from == 198 and not is_endless

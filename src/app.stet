@@ -9,7 +9,7 @@ import ./report { Report, year_length }
 import ./seasons { season_length }
 import ./tallies { Tallies }
 
-part app/picks, app/skips, app/swaps
+part app/picks, app/scores, app/skips, app/swaps
 
 pub table Pace | step_time: Duration {
   gentle       | 400ms
@@ -69,6 +69,7 @@ pub type App {
   // Each season is judged once, as its 50th arrival passes. The scores then add up to the ✓
   // tallies.
   claim if @license is some(held) { is_scored(held, @game.belt.tallies) }
+  claim if @license is some(held) { is_up_to_date(@this_year, held, @game.belt.tallies) }
 
   // Only running the belt touches the scores.
   claim every method except [step, pass_arrival, fast_forward] {
@@ -104,11 +105,6 @@ spec fn mistakes_in(played: Game) -> Int {
   played.belt.tallies.muffins_in_box + played.belt.tallies.puppies_in_basket
 }
 
-spec fn is_scored(held: License, counts: Tallies) -> Bool {
-  unjudged = counts.muffins_in_basket + counts.puppies_in_box - held.scores.sum()
-  held.scores.size == counts.total() / 50 and 0 <= unjudged <= counts.total() % 50
-}
-
 pub fn App.new(seed: Int, is_endless: Bool = false) -> App {
   App { game: Game.new(seed), license: if is_endless { none } else { License.new() } }
 }
@@ -124,23 +120,6 @@ pub fn App.is_decided(self) -> Bool { @license is some(held) and held.outcome() 
 
 // Whether quitting would throw a game away.
 pub fn App.is_under_way(self) -> Bool { @game.belt.tallies.total() > 0 and not @is_decided() }
-
-// It's none unless a season is being played for the license.
-pub fn App.mistakes_to_spare(self) -> Int? {
-  if @is_decided() { none } else { @license?.mistakes_to_spare(@game.belt.tallies) }
-}
-
-// Only a new season brings swaps or a score. It comes with a card, and leaves earlier scores alone.
-spec fn is_license_carried_on(before: App, after: App) -> Bool {
-  if before.license is some(had) and after.game.season() != before.game.season() {
-    after.license is some(held)
-      and held.swaps_left == 12
-      and held.scores[..had.scores.size] == had.scores
-      and after.card is not none
-  } else {
-    after.license == before.license
-  }
-}
 
 // Once the game is decided, only the strays move.
 pub fn App.step(edit self) {
@@ -176,23 +155,15 @@ pub fn App.step(edit self) {
   for puppy in @game.step() { @last_home = puppy }
   if @game.phase != 0 { return }
 
-  if @game.recent.last() is some(sorted) {
-    @this_year.add(sorted)
-    if not sorted.is_right() { @pick.note_mistake() }
-  }
+  sorted = @game.recent.last() else panic("an arrival has just passed")
+  @pick.note(sorted)
+  if keep_score(sorted, edit @this_year, edit @license) is some(card) { @show_results(card) }
+}
 
-  counts = @game.belt.tallies
-  if counts.total() % season_length == 0 and edit @license is some(held) {
-    held.judge_season(held.score_so_far(counts))
-    @card = :season
-    @notice.clear()
-  }
-
-  // The report takes the place of winter's card.
-  if counts.total() % year_length == 0 {
-    next_year = Report { year: @this_year.year + 1 }
-    @card = :report(replace(edit @this_year, next_year))
-  }
+// A notice could be out of date once a season is judged, since the swaps are back to 12.
+fn App.show_results(edit self, take card: Card) {
+  @card = card
+  if @license is not none { @notice.clear() }
 }
 
 pub fn App.put_card_away(edit self) {

@@ -1,7 +1,6 @@
 // The gate's license: each season's score, and the warnings and the outcome that follow from them.
 // It also rations the swaps.
 import ./seasons { season_length }
-import ./tallies { Tallies }
 
 pub const season_count = 12
 pub const warning_limit = 3
@@ -83,17 +82,14 @@ pub fn License.judge_season(edit self, score: Score) {
 pub fn License.spend_swap(edit self) { @swaps_left -= 1 }
 pub fn License.refund_swap(edit self) { @swaps_left += 1 }
 
-// How many the season that's being played has got right so far.
-pub fn License.score_so_far(self, counts: Tallies) -> Int { counts.right() - @scores.sum() }
-
-// How many more mistakes it can make and still pass. Below 0, its mark is already missed.
-pub fn License.mistakes_to_spare(self, counts: Tallies) -> Int {
-  to_come = season_length - counts.total() % season_length
-  @score_so_far(counts) + to_come - pass_mark(@scores.size)
+// How many more mistakes the season that's being played can make and still pass. Below 0, its mark
+// is already missed.
+pub fn License.mistakes_to_spare(self, mistakes_made: Int) -> Int {
+  season_length - pass_mark(@scores.size) - mistakes_made
 }
 
 // Whether the game is sure to end with this season.
-pub fn License.is_last_season(self, counts: Tallies) -> Bool {
+pub fn License.is_last_season(self, mistakes_made: Int) -> Bool {
   @scores.size == season_count - 1
-    or (@warnings() == warning_limit - 1 and @mistakes_to_spare(counts) < 0)
+    or (@warnings() == warning_limit - 1 and @mistakes_to_spare(mistakes_made) < 0)
 }

@@ -37,10 +37,9 @@ test "each season says whether it earned a warning or cleared one" {
 }
 
 test "a season is the last if it's the twelfth, or its missed mark will be a third warning" {
-  expect license_after(List.filled(11, Score(50))).is_last_season(Tallies { puppies_in_box: 550 })
-  expect not license_after(List.filled(10, Score(50)))
-    .is_last_season(Tallies { puppies_in_box: 500 })
-  expect license_after([0, 0]).is_last_season(Tallies { muffins_in_box: 116 })
-  expect not license_after([0, 0]).is_last_season(Tallies { muffins_in_box: 115 })
-  expect not license_after([0]).is_last_season(Tallies { muffins_in_box: 66 })
+  expect license_after(List.filled(11, Score(50))).is_last_season(mistakes_made: 0)
+  expect not license_after(List.filled(10, Score(50))).is_last_season(mistakes_made: 0)
+  expect license_after([0, 0]).is_last_season(mistakes_made: 16)
+  expect not license_after([0, 0]).is_last_season(mistakes_made: 15)
+  expect not license_after([0]).is_last_season(mistakes_made: 16)
 }

@@ -14,6 +14,10 @@ pub fn Report.add(edit self, past: Sorting) {
   }
 }
 
+// How many of this season's arrivals have gone to the right place so far. It's numbered from the
+// start of the game, and is one of this year's.
+pub fn Report.score_of(self, season: Int) -> Int { @right_by_season[season % 4] }
+
 pub fn Report.season_percent(self, index: Int) -> Int {
   100 * @right_by_season[index] / season_length
 }

@@ -8,8 +8,8 @@ pub type Pick =
   | from_m(Sorting)  // m made this pick, and no mistake has passed since.
 
 // A new mistake leaves the same arrival picked, but makes m start again from the latest.
-fn Pick.note_mistake(edit self) {
-  if self is :from_m(past) { self = :held(past) }
+fn Pick.note(edit self, sorted: Sorting) {
+  if not sorted.is_right() and self is :from_m(past) { self = :held(past) }
 }
 
 pub fn Pick.sorting(self) -> read Sorting? {

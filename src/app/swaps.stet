@@ -39,7 +39,7 @@ pub fn App.swap_into(edit self, slot: Slot) {
   }
 
   if @is_decided() { return }
-  if @license is some(held) and held.swaps_left == 0 { return @tell(no_swaps_notice(held, @game)) }
+  if @license is some(held) and held.swaps_left == 0 { return @tell(@no_swaps_notice(held)) }
 
   chosen = @chosen() else return @tell("Wait for an arrival to pass the gate, and then shelve it.")
   name = chosen.arrival.variety
@@ -59,12 +59,12 @@ fn App.was_just_swapped(self, slot: Slot) -> Bool {
   @last_swap is some(last) and last.slot == slot and last.passed == @game.belt.tallies.total()
 }
 
-fn no_swaps_notice(held: License, played: Game) -> Text {
-  if held.is_last_season(played.belt.tallies) {
+fn App.no_swaps_notice(self, held: License) -> Text {
+  if held.is_last_season(@mistakes_this_season()) {
     return "No swaps left, and there won't be more: this is the last season."
   }
 
-  next = seasons.season_named(played.season() + 1)
+  next = seasons.season_named(@game.season() + 1)
   "No swaps left. You get {license.swaps_per_season} more when {next} begins."
 }
 

@@ -9,7 +9,7 @@ import ./report { Report, year_length }
 import ./seasons { season_length }
 import ./tallies { Tallies }
 
-part app/picks, app/scores, app/skips, app/swaps
+part app/interruptions, app/picks, app/scores, app/skips, app/swaps
 
 pub table Pace | step_time: Duration {
   gentle       | 400ms
@@ -18,22 +18,24 @@ pub table Pace | step_time: Duration {
   zoomies      | 50ms
 }
 
-pub type Card = help | season | report(Report) | closing
+// A game is decided once it's won or lost, and closed once its closing card has come. An endless
+// one is always running.
+pub type Stage = running | decided | closed
 
 pub type App {
   pub readonly game: Game,
   pub readonly license: License?,  // An endless game has none.
   this_year: Report = Report {},
-  pub card: Card? = :help,
-  pub is_asking_to_quit: Bool = false,    // The question hides any card, which stays up behind it.
+  pub readonly card: Card? = :help,
+  pub readonly is_asking_to_quit: Bool = false,
   pub readonly has_closed: Bool = false,  // Whether the closing card has come.
   pub readonly pace: Pace = :steady,
-  pub is_paused: Bool = false,
+  pub readonly is_paused: Bool = false,
   pub readonly last_home: Arrival? = none,
   pub readonly pick: Pick = :newest,
   last_swap: Swap? = none,
   pub axes: Axes = Axes.new(),
-  pub notice: Text = "",
+  pub readonly notice: Text = "",
   pub readonly notice_id: u32 = 0,  // It only has to differ from the last, so it can wrap.
 }
   // The last swap can always be undone, since what it removed hasn't come back some other way.
@@ -116,7 +118,12 @@ pub fn App.rematch(self, seed: Int) -> App {
   App { ..App.new(seed), card: none, pace: @pace }
 }
 
+// It stays decided once it has closed.
 pub fn App.is_decided(self) -> Bool { @license is some(held) and held.outcome() is not none }
+
+pub fn App.stage(self) -> Stage {
+  if @has_closed { :closed } else if @is_decided() { :decided } else { :running }
+}
 
 // Whether quitting would throw a game away.
 pub fn App.is_under_way(self) -> Bool { @game.belt.tallies.total() > 0 and not @is_decided() }
@@ -160,33 +167,6 @@ pub fn App.step(edit self) {
   if keep_score(sorted, edit @this_year, edit @license) is some(card) { @show_results(card) }
 }
 
-// A notice could be out of date once a season is judged, since the swaps are back to 12.
-fn App.show_results(edit self, take card: Card) {
-  @card = card
-  if @license is not none { @notice.clear() }
-}
-
-pub fn App.put_card_away(edit self) {
-  // A skip may have decided the game, and its pause would leave the last puppies standing.
-  if @is_decided() and @card is some(:season | :report(_)) { @is_paused = false }
-
-  // A notice would hide the line that says how to bring this card back.
-  if @card is some(:closing) { @notice.clear() }
-  @card = none
-  @close_if_all_home()
-}
-
-pub fn App.bring_back_closing_card(edit self) {
-  if @has_closed and @card is none { @card = :closing }
-}
-
-fn App.close_if_all_home(edit self) {
-  if @is_decided() and @game.belt.strays.is_empty() and @card is none and not @has_closed {
-    @card = :closing
-    @has_closed = true
-  }
-}
-
 pub fn App.turn_dial(edit self, dial: Trait, notches: Int) {
   if not @is_decided() { @game.turn_dial(dial, notches) }
 }
@@ -194,9 +174,4 @@ pub fn App.turn_dial(edit self, dial: Trait, notches: Int) {
 // The pace stops at the slowest and at the fastest.
 pub fn App.change_pace(edit self, notches: Int) {
   if Pace.all.get(Int(@pace) + notches) is some(pace) { @pace = pace }
-}
-
-fn App.tell(edit self, message: Str) {
-  @notice = message
-  @notice_id = @notice_id +% 1
 }

@@ -13,7 +13,7 @@ pub data Player { state: App, session: ui.Session }
 // The player has already put the opening help away.
 pub fn Player.new(size: (Int, Int) = (80, 24), seed: Int = 1, is_endless: Bool = false) -> Player {
   var player = Player { state: App.new(seed, is_endless), session: ui.Session.new(size) }
-  player.state.card = none
+  player.state.put_card_away()
   _ = player.screen()
   player
 }
@@ -40,7 +40,7 @@ pub fn Player.wait(edit self, time: Duration) {
 // season's card that it runs past.
 pub fn Player.skip_arrivals(edit self, count: Int) {
   for _ in 0..count * game.spacing {
-    if @state.card is some(:season) { @state.card = none }
+    if @state.card is some(:season) { @state.put_card_away() }
     @state.step()
   }
 }

@@ -1,7 +1,7 @@
 // Lays out the screen, runs the belt, and says what each key does.
 import extra/term_ui as ui
 import extra/tui
-import ./app { App }
+import ./app { App, Stage }
 import ./arrival { Trait }
 import ./cards
 import ./game
@@ -24,11 +24,6 @@ const max_columns = 124
 const columns_for_name = 97
 
 const notice_time = 3s
-const key_reminder = "←→/m pick  1-8 shelve  rwsg/RWSG dials  f skip  Space pause  ? help  q quit"
-const walking_reminder = "The game ends once every puppy is home.  Space pause  ? help  q quit"
-
-const closed_reminder =
-  "Enter scores  ←→/m pick  xy map  a same seed again  n new seed  ? help  q quit"
 
 // This runs again after every key or timer, so it changes the state only inside a handler.
 pub fn show(edit state: App) {
@@ -94,7 +89,7 @@ fn play(edit state: App) -> cards.Rematch? {
     if state.is_asking_to_quit {
       match cards.ask_to_quit() {
         some(:quit) => ui.quit()
-        some(:keep_playing) => state.is_asking_to_quit = false
+        some(:keep_playing) => state.keep_playing()
         none => {}
       }
 
@@ -118,7 +113,7 @@ fn play(edit state: App) -> cards.Rematch? {
 
     // Each notice has a timer of its own, so it gets its full time even if it repeats the last.
     if not state.notice.is_empty() and ui.after("notice {state.notice_id}", notice_time) {
-      state.notice.clear()
+      state.clear_notice()
     }
   })
 
@@ -128,13 +123,17 @@ fn play(edit state: App) -> cards.Rematch? {
 fn is_too_small(columns: Int, rows: Int) -> Bool { columns < min_columns or rows < min_rows }
 
 fn quit_or_ask(edit state: App) {
-  if state.is_under_way() { state.is_asking_to_quit = true } else { ui.quit() }
+  if state.is_under_way() { state.ask_to_quit() } else { ui.quit() }
 }
 
 fn show_card(card: app.Card, state: App) -> cards.Answer? {
   claim if result is some(:play(_)) { state.has_closed }
 
-  footer = cards.Footer { enter_help: enter_help_for(state), offers_rematch: state.has_closed }
+  footer = cards.Footer {
+    enter_help: enter_help(state.stage(), state.is_paused),
+    offers_rematch: state.has_closed,
+  }
+
   match card {
     :help => cards.show_help(state.license is not none, footer)
     :season => cards.show_season(state.license else panic("only a license is judged"), footer)
@@ -144,10 +143,11 @@ fn show_card(card: app.Card, state: App) -> cards.Answer? {
   }
 }
 
-fn enter_help_for(state: App) -> Str {
-  if state.has_closed { return "look back" }
-  if state.is_decided() { return "go on" }
-  if state.is_paused { "back to the paused belt" } else { "run the belt" }
+table enter_help(stage: Stage, is_paused: Bool) -> Str {
+  :running | false => "run the belt"
+  :running | true  => "back to the paused belt"
+  :decided | _     => "go on"
+  :closed  | _     => "look back"
 }
 
 fn seed_for(choice: cards.Rematch, last_seed: Int) -> Int {
@@ -184,10 +184,10 @@ fn handle_keys(edit state: App) {
 
   if ui.is_pressed(:char('x')) { state.axes = state.axes.with_next_across() }
   if ui.is_pressed(:char('y')) { state.axes = state.axes.with_next_up() }
-  if ui.is_pressed(:char('?')) { state.card = :help }
+  if ui.is_pressed(:char('?')) { state.show_help() }
   if ui.is_pressed(:enter) { state.bring_back_closing_card() }
   if ui.is_pressed(:char('f')) { _ = state.fast_forward() }
-  if ui.is_pressed(:char(' ')) { state.is_paused = not state.is_paused }
+  if ui.is_pressed(:char(' ')) { state.toggle_pause() }
   if ui.is_pressed(:char('+')) or ui.is_pressed(:char('=')) { state.change_pace(1) }
   if ui.is_pressed(:char('-')) { state.change_pace(-1) }
   if ui.is_pressed(:char('q')) { quit_or_ask(edit state) }
@@ -215,15 +215,16 @@ fn show_game(state: App, columns: Int, has_spare_rows: Bool) {
   })
 
   if state.notice.is_empty() {
-    ui.label(" {reminder_for(state)}", style: look.muted)
+    ui.label(" {key_reminder(state.stage())}", style: look.muted)
   } else {
     ui.label(" {state.notice}", style: look.strong)
   }
 }
 
-fn reminder_for(state: App) -> Str {
-  if state.has_closed { return closed_reminder }
-  if state.is_decided() { walking_reminder } else { key_reminder }
+table key_reminder(stage: Stage) -> Str {
+  :running => "←→/m pick  1-8 shelve  rwsg/RWSG dials  f skip  Space pause  ? help  q quit"
+  :decided => "The game ends once every puppy is home.  Space pause  ? help  q quit"
+  :closed  => "Enter scores  ←→/m pick  xy map  a same seed again  n new seed  ? help  q quit"
 }
 
 fn title_bar(state: App, columns: Int) {

@@ -182,7 +182,7 @@ test "a notice shows for 3 seconds after the key that gave it" (
   for (key, tenths) in presses.first_items(6) {
     player.press(["1", "u", "m"][key])  // Each gives a notice, as the gate hasn't yet been wrong.
     for waited in 0..tenths {
-      expect player.screen().contains(key_reminder) == (waited >= 30)
+      expect player.screen().contains(key_reminder(:running)) == (waited >= 30)
       player.session.advance(100ms)
     }
   }

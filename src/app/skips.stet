@@ -41,7 +41,7 @@ pub fn App.fast_forward(edit self) -> List<Sorting> {
     skipped.push(last)
     stop = skip_stop(not last.is_right(), @game.fashion().headline != headline, @card) else continue
     @pick = if last.is_right() { :newest } else { :held(last) }
-    @is_paused = true
+    @pause_after_skip()
     @tell("Skipped {skipped.size.with_noun("arrival", "arrivals")} to {stop}.")
     return skipped
   }

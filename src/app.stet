@@ -1,4 +1,5 @@
 // The state of the interface, and what the player can do to it. There are no ports here.
+// This file has the state and its rules, which bind the methods in every part, and any added later.
 import ./arrival { Arrival, Trait }
 import ./belt { Sorting }
 import ./confusion { Axes }
@@ -9,7 +10,7 @@ import ./report { Report, year_length }
 import ./seasons { season_length }
 import ./tallies { Tallies }
 
-part app/interruptions, app/picks, app/scores, app/skips, app/swaps
+part app/interruptions, app/picks, app/scores, app/skips, app/steps, app/swaps
 
 pub table Pace | step_time: Duration {
   gentle       | 400ms
@@ -24,70 +25,64 @@ pub type Stage = running | decided | closed
 
 pub type App {
   pub readonly game: Game,
+  pub readonly pace: Pace = :steady,
+  pub readonly last_home: Arrival? = none,
+  pub axes: Axes = Axes.new(),
+  pub readonly pick: Pick = :newest,
+  last_swap: Swap? = none,
   pub readonly license: License?,  // An endless game has none.
   this_year: Report = Report {},
   pub readonly card: Card? = :help,
-  pub readonly is_asking_to_quit: Bool = false,
   pub readonly has_closed: Bool = false,  // Whether the closing card has come.
-  pub readonly pace: Pace = :steady,
   pub readonly is_paused: Bool = false,
-  pub readonly last_home: Arrival? = none,
-  pub readonly pick: Pick = :newest,
-  last_swap: Swap? = none,
-  pub axes: Axes = Axes.new(),
+  pub readonly is_asking_to_quit: Bool = false,
   pub readonly notice: Text = "",
   pub readonly notice_id: u32 = 0,  // It only has to differ from the last, so it can wrap.
 }
-  // The last swap can always be undone, since what it removed hasn't come back some other way.
-  claim if @last_swap is some(last) { not @game.is_shelved(last.removed) }
-
-  // It stays ready to be undone, whatever else happens, until there's another.
-  claim every method except [swap_into, undo_swap] { @last_swap == old @last_swap }
-
-  // Only the player changes the shelf and the dials. This binds methods that are added later, too.
-  claim every method except [swap_into, undo_swap] { @game.gate.shelf == old @game.gate.shelf }
-  claim every method except [turn_dial] { @game.gate.weights == old @game.gate.weights }
-
-  // Nothing changes what arrives, and only running the belt changes the tallies or the verdicts.
+  // The belt. Nothing changes what arrives, and only running it changes the tallies or the
+  // verdicts.
   claim every method { @game.seed == old @game.seed }
   claim every method except [step, pass_arrival, fast_forward] {
     @game.belt == old @game.belt and @game.recent == old @game.recent
   }
 
-  // The pick is a copy, so it needs a rule of its own: it's never altered, and never made up.
-  claim every method {
-    if @pick.sorting() is some(past) {
-      @pick.sorting() == (old @pick).sorting() or @game.recent.has(past)
-    }
-  }
+  // The gate. Only the player changes the shelf and the dials.
+  claim every method except [swap_into, undo_swap] { @game.gate.shelf == old @game.gate.shelf }
+  claim every method except [turn_dial] { @game.gate.weights == old @game.gate.weights }
 
-  // Any other pick, and any new mistake, makes m start again from the latest.
+  // The pick. It's a copy, so it needs a rule of its own: it's never altered, and never made up.
+  // Any pick but m's, and any new mistake, makes m start again from the latest.
+  claim every method {
+    if @pick.sorting() is some(past) { past == (old @pick).sorting() or @game.recent.has(past) }
+  }
   claim every method except [pick_mistake] {
     if @pick is :from_m(_) {
       @pick == old @pick and mistakes_in(@game) == mistakes_in(old @game)
     }
   }
 
-  // Each season is judged once, as its 50th arrival passes. The scores then add up to the ✓
-  // tallies.
-  claim if @license is some(held) { is_scored(held, @game.belt.tallies) }
-  claim if @license is some(held) { is_up_to_date(@this_year, held, @game.belt.tallies) }
-
-  // Only running the belt touches the scores.
-  claim every method except [step, pass_arrival, fast_forward] {
-    @license?.scores == (old @license)?.scores
-  }
-
-  // A swap that undo would give back has been paid for.
+  // The last swap. It stays ready to be undone until there's another, since what it removed can't
+  // come back some other way. If undo would give it back, it has been paid for.
+  claim every method except [swap_into, undo_swap] { @last_swap == old @last_swap }
+  claim if @last_swap is some(last) { not @game.is_shelved(last.removed) }
   claim if @last_swap is some(last) and @license is some(held) {
     last.season() < @game.season() or (last.season() == @game.season() and held.swaps_left < 12)
   }
 
+  // The license. Each season is judged once, as its 50th arrival passes, and the scores then add up
+  // to the ✓ tallies. Only running the belt touches the scores, and only that, a swap or an undo
+  // touches the swaps left.
+  claim if @license is some(held) { is_scored(held, @game.belt.tallies) }
+  claim if @license is some(held) { is_up_to_date(@this_year, held, @game.belt.tallies) }
+  claim every method except [step, pass_arrival, fast_forward] {
+    @license?.scores == (old @license)?.scores
+  }
   claim every method except [step, pass_arrival, fast_forward, swap_into, undo_swap] {
     @license == old @license
   }
 
-  // Once a game is decided, its tallies, shelf, dials and result never change.
+  // The end. Once a game is decided, its tallies, shelf, dials and result never change. No game
+  // closes before it's decided, or with a puppy still out, and none opens again.
   claim every method {
     if old @license is some(held) and held.outcome() is not none {
       @game.belt.tallies == old @game.belt.tallies
@@ -95,17 +90,10 @@ pub type App {
         and @license == old @license
     }
   }
-
-  // No game closes before it's decided, or with a puppy still out.
   claim if @has_closed {
     @license is some(held) and held.outcome() is not none and @game.belt.strays.is_empty()
   }
-
   claim every method { @has_closed or not old @has_closed }
-
-spec fn mistakes_in(played: Game) -> Int {
-  played.belt.tallies.muffins_in_box + played.belt.tallies.puppies_in_basket
-}
 
 pub fn App.new(seed: Int, is_endless: Bool = false) -> App {
   App { game: Game.new(seed), license: if is_endless { none } else { License.new() } }
@@ -127,45 +115,6 @@ pub fn App.stage(self) -> Stage {
 
 // Whether quitting would throw a game away.
 pub fn App.is_under_way(self) -> Bool { @game.belt.tallies.total() > 0 and not @is_decided() }
-
-// Once the game is decided, only the strays move.
-pub fn App.step(edit self) {
-  claim if (old self).is_decided() {
-    @game.seed == old @game.seed
-      and @game.phase == old @game.phase
-      and @game.belt.riders == old @game.belt.riders
-      and @game.belt.tallies == old @game.belt.tallies
-      and @game.recent == old @game.recent
-  } else {
-    game.has_run_one_step(old @game, @game)
-  }
-
-  // Every stray is a step nearer or is home, and the puppy that's greeted is one that set off.
-  claim every stray in old @game.belt.strays {
-    stray.steps_left == 1 or belt.has_stepped(stray, @game.belt.strays, [])
-  }
-
-  claim if (old @game).belt.strays.any(stray => stray.steps_left == 1) {
-    @last_home is some(puppy) and belt.is_on_last_step(puppy, old @game.belt.strays)
-  } else {
-    @last_home == old @last_home
-  }
-
-  claim @pick.sorting() == (old @pick).sorting()
-  claim is_license_carried_on(old self, self)
-
-  if @is_decided() {
-    for puppy in @game.walk_strays() { @last_home = puppy }
-    return @close_if_all_home()
-  }
-
-  for puppy in @game.step() { @last_home = puppy }
-  if @game.phase != 0 { return }
-
-  sorted = @game.recent.last() else panic("an arrival has just passed")
-  @pick.note(sorted)
-  if keep_score(sorted, edit @this_year, edit @license) is some(card) { @show_results(card) }
-}
 
 pub fn App.turn_dial(edit self, dial: Trait, notches: Int) {
   if not @is_decided() { @game.turn_dial(dial, notches) }

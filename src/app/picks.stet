@@ -42,6 +42,10 @@ pub fn App.pick_newer(edit self) {
   @pick = if newer is some(past) { :held(past) } else { :newest }
 }
 
+spec fn mistakes_in(played: Game) -> Int {
+  played.belt.tallies.muffins_in_box + played.belt.tallies.puppies_in_basket
+}
+
 spec fn latest_mistake(played: Game) -> Sorting? {
   played.recent.last_where(past => not past.is_right() and not played.is_shelved(past.arrival))
 }

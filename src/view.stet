@@ -1,27 +1,12 @@
-// Lays out the screen, runs the belt, and says what each key does.
+// Says what each key does, and runs the belt. What it shows is in screen/layout.stet and
+// cards.stet.
 import extra/term_ui as ui
-import extra/tui
 import ./app { App, Stage }
 import ./arrival { Trait }
 import ./cards
 import ./game
 import ./gate
-import ./license { License }
-import ./screen/conveyor
-import ./screen/look
-import ./screen/map
-import ./screen/reasons
-import ./screen/shelf
-import ./seasons
-
-const min_columns = 80
-const min_rows = 24
-
-// Beyond this, the belt would be longer than its line of riders.
-const max_columns = 124
-
-// In a narrower window, the game's name gives way to the warnings and the swaps.
-const columns_for_name = 97
+import ./screen/layout { min_columns, min_rows }
 
 const notice_time = 3s
 
@@ -80,12 +65,7 @@ fn play(edit state: App) -> cards.Rematch? {
       return
     }
 
-    ui.row(height: :fill, () => {
-      ui.column(width: :fixed(min(columns, max_columns)), () => {
-        show_game(state, columns, rows > min_rows)
-      })
-    })
-
+    layout.show(state, columns, rows)
     if state.is_asking_to_quit {
       match cards.ask_to_quit() {
         some(:quit) => ui.quit()
@@ -191,72 +171,4 @@ fn handle_keys(edit state: App) {
   if ui.is_pressed(:char('+')) or ui.is_pressed(:char('=')) { state.change_pace(1) }
   if ui.is_pressed(:char('-')) { state.change_pace(-1) }
   if ui.is_pressed(:char('q')) { quit_or_ask(edit state) }
-}
-
-fn show_game(state: App, columns: Int, has_spare_rows: Bool) {
-  title_bar(state, columns)
-  ui.label(" {state.game.fashion().headline}", style: tui.Style { italic: true })
-  ui.canvas(height: :fixed(conveyor.height), (edit frame) => {
-    conveyor.draw(edit frame, state.game, state.last_home, state.mistakes_to_spare())
-  })
-
-  ui.row(height: :fill, gap: 1, () => {
-    ui.column(width: :fixed(shelf.width), gap: Int(has_spare_rows), () => {
-      ui.canvas(height: :fixed(shelf.height), (edit frame) => {
-        shelf.draw(edit frame, state.game, state.candidate())
-      })
-
-      ui.canvas(height: :fixed(reasons.height), (edit frame) => {
-        reasons.draw(edit frame, state.game, state.chosen())
-      })
-    })
-
-    ui.canvas((edit frame) => map.draw(edit frame, state.game, state.axes, state.chosen()))
-  })
-
-  if state.notice.is_empty() {
-    ui.label(" {key_reminder(state.stage())}", style: look.muted)
-  } else {
-    ui.label(" {state.notice}", style: look.strong)
-  }
-}
-
-table key_reminder(stage: Stage) -> Str {
-  :running => "←→/m pick  1-8 shelve  rwsg/RWSG dials  f skip  Space pause  ? help  q quit"
-  :decided => "The game ends once every puppy is home.  Space pause  ? help  q quit"
-  :closed  => "Enter scores  ←→/m pick  xy map  a same seed again  n new seed  ? help  q quit"
-}
-
-fn title_bar(state: App, columns: Int) {
-  played = state.game
-  ui.row(gap: 2, padding: (1, 0), style: tui.Style { reverse: true }, () => {
-    if state.license is none or columns >= columns_for_name {
-      ui.label("MUFFIN OR PUPPY", style: look.strong)
-    }
-
-    ui.label(season_label(state))
-    ui.label(if state.is_paused { "PAUSED" } else { state.pace.name }, width: :fill)
-    if state.license is some(held) { ui.label(license_label(held), style: look.strong) }
-    if not played.recent.is_empty() {
-      right = played.recent.count(past => past.is_right())
-      ui.label("honesty {100 * right / played.recent.size}%", style: look.strong)
-    }
-  })
-}
-
-// A decided game stays at the end of its last season.
-fn season_label(state: App) -> Text {
-  played = state.game
-  if state.is_decided() {
-    return "{seasons.title_of(played.season() - 1)} {"▪".repeat(10)}"
-  }
-
-  tenths = 10 * (played.belt.tallies.total() % seasons.season_length) / seasons.season_length
-  "{seasons.title_of(played.season())} {"▪".repeat(tenths)}{"·".repeat(10 - tenths)}"
-}
-
-fn license_label(held: License) -> Text {
-  warnings = held.warnings().with_noun("warning", "warnings")
-  if held.outcome() is some(outcome) { return "{warnings}  license {outcome}" }
-  "{warnings}  {Int(held.swaps_left).with_noun("swap", "swaps")} left"
 }

@@ -1,7 +1,9 @@
 import colors
+import extra/tui
 import ./fashions
-import ./game
 import ./playing { Player, columns_of, dimmed_traits, expect_tick_colors, left, right }
+import ./screen/look
+import ./screen/shelf
 
 test "the belt runs by itself, and Space stops and starts it" {
   var player = Player.new()
@@ -170,6 +172,8 @@ test "a notice that's given again gets its full time again" {
   expect player.screen().contains("There's no recent mistake to shelve.")
 }
 
+const key_reminder = "←→/m pick  1-8 shelve  rwsg/RWSG dials  f skip  Space pause  ? help  q quit"
+
 type NoticeKey = Int where 0 <= it < 3
 type Tenths = Int where 0 <= it <= 40
 
@@ -182,7 +186,7 @@ test "a notice shows for 3 seconds after the key that gave it" (
   for (key, tenths) in presses.first_items(6) {
     player.press(["1", "u", "m"][key])  // Each gives a notice, as the gate hasn't yet been wrong.
     for waited in 0..tenths {
-      expect player.screen().contains(key_reminder(:running)) == (waited >= 30)
+      expect player.screen().contains(key_reminder) == (waited >= 30)
       player.session.advance(100ms)
     }
   }
@@ -395,7 +399,7 @@ test "no piece of a heading's rule shows between its words" {
 
 // The runs that a terminal with these colors would really draw.
 fn as_drawn(row: [tui.Run], palette: colors.ColorSupport) -> List<tui.Run> {
-  var terminal = tui.Pane.new(max_columns, 1, 0)
+  var terminal = tui.Pane.new(124, 1, 0)
   _ = terminal.push(tui.format_runs(row, palette))
   terminal.row(0)
 }

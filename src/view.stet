@@ -1,6 +1,7 @@
 // Says what each key does, and runs the belt. What it shows is in screen/layout.stet and
 // cards.stet.
 import extra/term_ui as ui
+import extra/tui
 import ./app { App, Stage }
 import ./arrival { Trait }
 import ./cards
@@ -10,17 +11,22 @@ import ./screen/layout { min_columns, min_rows }
 
 const notice_time = 3s
 
+spec fn is_shelf_key(key: tui.Key) -> Bool { key is :char('1'..='8' | 'u') }
+
+spec fn is_dial_key(key: tui.Key) -> Bool {
+  key is :char('r' | 'w' | 's' | 'g' | 'R' | 'W' | 'S' | 'G')
+}
+
 // This runs again after every key or timer, so it changes the state only inside a handler.
 pub fn show(edit state: App) {
-  // Only a rematch gets round the rules that play keeps.
+  // These three are also play's, which are about one game and have no exception. They're repeated
+  // because this is what main runs: here they say that nothing but a rematch gets round them.
   claim if state.game.gate.shelf != old state.game.gate.shelf and App.rematch never called {
-    any ui.is_pressed(key) returned is_down { is_down and key is :char('1'..='8' | 'u') }
+    any ui.is_pressed(key) returned is_down { is_down and is_shelf_key(key) }
   }
 
   claim if state.game.gate.weights != old state.game.gate.weights and App.rematch never called {
-    any ui.is_pressed(key) returned is_down {
-      is_down and key is :char('r' | 'w' | 's' | 'g' | 'R' | 'W' | 'S' | 'G')
-    }
+    any ui.is_pressed(key) returned is_down { is_down and is_dial_key(key) }
   }
 
   claim state.game.belt == old state.game.belt or App.step called or App.rematch called
@@ -35,65 +41,48 @@ pub fn show(edit state: App) {
   if play(edit state) is some(choice) { state = state.rematch(seed_for(choice, state.game.seed)) }
 }
 
+fn seed_for(choice: cards.Rematch, last_seed: Int) -> Int {
+  if choice == :same_seed { return last_seed }
+
+  // The draw leaves out the highest seed, which stands in for the one that was just played.
+  drawn = Random.below(game.seed_count - 1)
+  if drawn == last_seed { game.seed_count - 1 } else { drawn }
+}
+
 // Shows and runs one game. Returns the rematch that the player has asked for, if any.
 fn play(edit state: App) -> cards.Rematch? {
   // Only their own keys change the shelf and the dials. No timer, card or other key does.
   claim if state.game.gate.shelf != old state.game.gate.shelf {
-    any ui.is_pressed(key) returned is_down { is_down and key is :char('1'..='8' | 'u') }
+    any ui.is_pressed(key) returned is_down { is_down and is_shelf_key(key) }
   }
 
   claim if state.game.gate.weights != old state.game.gate.weights {
-    any ui.is_pressed(key) returned is_down {
-      is_down and key is :char('r' | 'w' | 's' | 'g' | 'R' | 'W' | 'S' | 'G')
-    }
+    any ui.is_pressed(key) returned is_down { is_down and is_dial_key(key) }
   }
-
-  // There's no other game before the closing card.
-  claim result is none or state.has_closed
 
   // Unless it runs the belt, it leaves the riders, the tallies and the strays alone.
   claim state.game.belt == old state.game.belt or App.step called
+
+  // There's no other game before the closing card.
+  claim result is none or state.has_closed
 
   var rematch: cards.Rematch? = none
   ui.with_size((columns, rows) => {
     // A game that has closed stays closed, however often this is called.
     invariant rematch is none or state.has_closed
 
-    if is_too_small(columns, rows) {
-      ui.text("The belt is waiting for a window of {min_columns} by {min_rows}. Press q to quit.")
-      if ui.is_pressed(:char('q')) { ui.quit() }
-      return
-    }
+    if is_too_small(columns, rows) { return wait_for_room() }
 
+    // Whatever is in front gets the keys, and the timers wait behind it.
     layout.show(state, columns, rows)
     if state.is_asking_to_quit {
-      match cards.ask_to_quit() {
-        some(:quit) => ui.quit()
-        some(:keep_playing) => state.keep_playing()
-        none => {}
-      }
-
-      return
-    }
-
-    if state.card is some(card) {
-      match show_card(card, state) {
-        some(:put_away) => state.put_card_away()
-        some(:quit) => quit_or_ask(edit state)
-        some(:play(choice)) => rematch = choice
-        none => {}
-      }
-
-      return
-    }
-
-    handle_keys(edit state)
-    if state.has_closed { rematch = cards.pressed_rematch() }
-    if not state.is_paused and ui.every("step", state.pace.step_time) { state.step() }
-
-    // Each notice has a timer of its own, so it gets its full time even if it repeats the last.
-    if not state.notice.is_empty() and ui.after("notice {state.notice_id}", notice_time) {
-      state.clear_notice()
+      handle_question(edit state)
+    } else if state.card is some(card) {
+      rematch = handle_card(card, edit state)
+    } else {
+      handle_keys(edit state)
+      if state.has_closed { rematch = cards.pressed_rematch() }
+      run_timers(edit state)
     }
   })
 
@@ -102,8 +91,32 @@ fn play(edit state: App) -> cards.Rematch? {
 
 fn is_too_small(columns: Int, rows: Int) -> Bool { columns < min_columns or rows < min_rows }
 
+fn wait_for_room() {
+  ui.text("The belt is waiting for a window of {min_columns} by {min_rows}. Press q to quit.")
+  if ui.is_pressed(:char('q')) { ui.quit() }
+}
+
 fn quit_or_ask(edit state: App) {
   if state.is_under_way() { state.ask_to_quit() } else { ui.quit() }
+}
+
+fn handle_question(edit state: App) {
+  match cards.ask_to_quit() {
+    some(:quit) => ui.quit()
+    some(:keep_playing) => state.keep_playing()
+    none => {}
+  }
+}
+
+// Returns the rematch that the player has asked for, if any.
+fn handle_card(card: app.Card, edit state: App) -> cards.Rematch? {
+  match try show_card(card, state) {
+    :put_away => state.put_card_away()
+    :quit => quit_or_ask(edit state)
+    :play(choice) => return choice
+  }
+
+  none
 }
 
 fn show_card(card: app.Card, state: App) -> cards.Answer? {
@@ -128,14 +141,6 @@ table enter_help(stage: Stage, is_paused: Bool) -> Str {
   :running | true  => "back to the paused belt"
   :decided | _     => "go on"
   :closed  | _     => "look back"
-}
-
-fn seed_for(choice: cards.Rematch, last_seed: Int) -> Int {
-  if choice == :same_seed { return last_seed }
-
-  // The draw leaves out the highest seed, which stands in for the one that was just played.
-  drawn = Random.below(game.seed_count - 1)
-  if drawn == last_seed { game.seed_count - 1 } else { drawn }
 }
 
 // The keys that turn a dial up and down.
@@ -171,4 +176,13 @@ fn handle_keys(edit state: App) {
   if ui.is_pressed(:char('+')) or ui.is_pressed(:char('=')) { state.change_pace(1) }
   if ui.is_pressed(:char('-')) { state.change_pace(-1) }
   if ui.is_pressed(:char('q')) { quit_or_ask(edit state) }
+}
+
+fn run_timers(edit state: App) {
+  if not state.is_paused and ui.every("step", state.pace.step_time) { state.step() }
+
+  // Each notice has a timer of its own, so it gets its full time even if it repeats the last.
+  if not state.notice.is_empty() and ui.after("notice {state.notice_id}", notice_time) {
+    state.clear_notice()
+  }
 }

@@ -1,5 +1,4 @@
 import colors
-import extra/tui
 import ./fashions
 import ./playing { Player, columns_of, dimmed_traits, expect_tick_colors, left, right }
 import ./screen/look

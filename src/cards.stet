@@ -68,9 +68,9 @@ fn judgment(held: License) {
   ui.label("")
   ui.text("The gate got {score}. The pass mark was {pass_mark(season)}.")
   match held.warning_change(season) {
-    1 => ui.text("That earns a warning.", style: look.bad)
-    -1 => ui.text("That clears a warning!", style: look.good)
-    else => ui.text("That's a pass, with no warning earned.", style: look.good)
+    :earned => ui.text("That earns a warning.", style: look.bad)
+    :cleared => ui.text("That clears a warning!", style: look.good)
+    :unchanged => ui.text("That's a pass, with no warning earned.", style: look.good)
   }
 
   ui.text(

@@ -10,6 +10,7 @@ pub const swaps_per_season = 12
 pub type Score = Int where 0 <= it <= season_length
 pub type SwapCount = Int where 0 <= it <= swaps_per_season
 pub type Outcome = won | lost
+pub type WarningChange = earned | cleared | unchanged
 
 // Seasons are numbered from 0.
 pub fn pass_mark(season: Int) -> Int { [35, 40, 45][season / 4] }
@@ -57,9 +58,11 @@ pub fn License.new() -> License { License {} }
 
 pub fn License.warnings(self) -> Int { warnings_after(@scores) }
 
-// It's 1 if this season earned a warning, -1 if it cleared one, and otherwise 0.
-pub fn License.warning_change(self, season: Int) -> Int {
-  warnings_after(@scores[..season + 1]) - warnings_after(@scores[..season])
+// What this season's score did to the warnings.
+pub fn License.warning_change(self, season: Int) -> WarningChange {
+  before = warnings_after(@scores[..season])
+  after = warnings_after(@scores[..season + 1])
+  if after > before { :earned } else if after < before { :cleared } else { :unchanged }
 }
 
 // It's none until the game is decided.

@@ -33,7 +33,8 @@ test "three warnings lose, even in the last season, and otherwise twelve seasons
 
 test "each season says whether it earned a warning or cleared one" {
   held = license_after([50, 34, 35, 48])
-  expect [0, 1, 2, 3].map(season => held.warning_change(season)) == [0, 1, 0, -1]
+  expect [0, 1, 2, 3].map(season => held.warning_change(season))
+    == [:unchanged, :earned, :unchanged, :cleared]
 }
 
 test "a season is the last if it's the twelfth, or its missed mark will be a third warning" {

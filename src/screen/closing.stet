@@ -27,9 +27,9 @@ fn celebrate() {
 
 fn season_cell(held: License, season: Int) -> Run {
   (note, style) = match held.warning_change(season) {
-    1 => ("warning", look.bad)
-    -1 => ("cleared", look.good)
-    else => ("", look.plain)
+    :earned => ("warning", look.bad)
+    :cleared => ("cleared", look.good)
+    :unchanged => ("", look.plain)
   }
 
   Run { text: "{look.right_aligned(held.scores[season], 2)} {note}".pad_end(13), style }

@@ -3,7 +3,7 @@ import extra/term_ui as ui
 import extra/tui { Run }
 import ./fashions { Season }
 import ./game { Game }
-import ./license { License, pass_mark, warning_limit }
+import ./license { License, pass_mark, pass_marks, warning_limit }
 import ./report { Report }
 import ./screen/closing
 import ./screen/look
@@ -110,9 +110,11 @@ const introduction = "A bakery and a kennel share one belt. Muffins belong in th
   + "most like each arrival. But recipes and breeds drift, so keep it fresh. It takes two "
   + "examples to win a vote."
 
-const goal = "Keep the gate's license for 3 years to win. A season needs 35 of 50 right (40 in "
-  + "year 2, 45 in year 3), or earns a warning. 48 clears one. Hold 3 and you lose. You get 12 "
-  + "swaps a season, and unused ones lapse."
+const goal = "Keep the gate's license for {license.year_count} years to win. "
+  + "A season needs {pass_marks[0]} of {season_length} right "
+  + "({pass_marks[1]} in year 2, {pass_marks[2]} in year 3), or earns a warning. "
+  + "{license.clearing_score} clears one. Hold {warning_limit} and you lose. "
+  + "You get {license.swaps_per_season} swaps a season, and unused ones lapse."
 
 const keys = [
   ("← → Esc", "pick an arrival and see its voters, or follow the newest"),

@@ -2,7 +2,9 @@
 // It also rations the swaps.
 import ./seasons { season_length }
 
-pub const season_count = 12
+pub const pass_marks = [35, 40, 45]  // by the year
+pub const year_count = pass_marks.size
+const season_count = 4 * year_count
 pub const warning_limit = 3
 pub const clearing_score = 48
 pub const swaps_per_season = 12
@@ -13,7 +15,7 @@ pub type Outcome = won | lost
 pub type WarningChange = earned | cleared | unchanged
 
 // Seasons are numbered from 0.
-pub fn pass_mark(season: Int) -> Int { [35, 40, 45][season / 4] }
+pub fn pass_mark(season: Int) -> Int { pass_marks[season / 4] }
 
 // The rule for warnings, in the owner's own numbers.
 spec fn warnings_due(scores: [Score]) -> Int {

@@ -8,6 +8,7 @@ import ./cards
 import ./game
 import ./gate
 import ./screen/layout { min_columns, min_rows }
+import ./screen/shelf
 
 const notice_time = 3s
 
@@ -143,14 +144,6 @@ table enter_help(stage: Stage, is_paused: Bool) -> Str {
   :closed  | _     => "look back"
 }
 
-// The keys that turn a dial up and down.
-table dial_keys(dial: Trait) -> (Char, Char) {
-  :roundness => ('r', 'R')
-  :warmth    => ('w', 'W')
-  :spots     => ('s', 'S')
-  :wiggle    => ('g', 'G')
-}
-
 fn handle_keys(edit state: App) {
   if ui.is_pressed(:left) { state.pick_older() }
   if ui.is_pressed(:right) { state.pick_newer() }
@@ -162,9 +155,9 @@ fn handle_keys(edit state: App) {
   }
 
   for dial in Trait.all {
-    (up, down) = dial_keys(dial)
-    if ui.is_pressed(:char(up)) { state.turn_dial(dial, 1) }
-    if ui.is_pressed(:char(down)) { state.turn_dial(dial, -1) }
+    key = shelf.dial_key(dial)
+    if ui.is_pressed(:char(key)) { state.turn_dial(dial, 1) }
+    if ui.is_pressed(:char(key.upper_ascii())) { state.turn_dial(dial, -1) }
   }
 
   if ui.is_pressed(:char('x')) { state.axes = state.axes.with_next_across() }

@@ -2,7 +2,6 @@ import colors
 import ./fashions
 import ./playing { Player, columns_of, dimmed_traits, expect_tick_colors, left, right }
 import ./screen/look
-import ./screen/shelf
 
 test "the belt runs by itself, and Space stops and starts it" {
   var player = Player.new()

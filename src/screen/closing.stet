@@ -2,13 +2,16 @@
 import extra/term_ui as ui
 import extra/tui { Run, Style }
 import ../arrival { Kind }
+import ../fashions { Season }
 import ../game { Game }
 import ../gate { Bin, bin_for }
 import ../license { License, pass_mark }
+import ../seasons
 import ../tallies { Tallies }
 import ./look
 
 const golden = Style { color: :yellow, bold: true }
+const season_width = 13
 
 // One row of a line of puppies and muffins, with a banner in the middle.
 fn parade(puppy: Str, muffin: Str, banner: Str) {
@@ -32,13 +35,14 @@ fn season_cell(held: License, season: Int) -> Run {
     :unchanged => ("", look.plain)
   }
 
-  Run { text: "{look.right_aligned(held.scores[season], 2)} {note}".pad_end(13), style }
+  Run { text: "{look.right_aligned(held.scores[season], 2)} {note}".pad_end(season_width), style }
 }
 
 fn show_scores(held: License) {
-  ui.label("        mark   spring       summer       autumn       winter", style: look.muted)
+  headings = Season.all.map(season => season.name.pad_end(season_width)).join("")
+  ui.label("        mark   {headings.trim_end()}", style: look.muted)
   for first in 0..held.scores.size by 4 {
-    var row: List<Run> = [Run { text: "year {first / 4 + 1}    {pass_mark(first)}   " }]
+    var row: List<Run> = [Run { text: "year {seasons.year_of(first)}    {pass_mark(first)}   " }]
     for season in first..min(first + 4, held.scores.size) { row.push(season_cell(held, season)) }
     ui.styled_text(row, wraps: false)
   }

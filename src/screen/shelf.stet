@@ -13,11 +13,27 @@ pub const note_column = 41
 
 const bars = ["▁", "▂", "▃", "▄", "▅", "▆", "▇"]
 
-table heading(measured: Trait) -> (Str, Str, Str) {
-  :roundness => ("", "r", "ound")
-  :warmth    => ("", "w", "arm")
-  :spots     => ("", "s", "pots")
-  :wiggle    => ("wi", "g", "gle")
+// The key that turns a dial up. Its capital turns the dial down.
+pub table dial_key(dial: Trait) -> Char {
+  :roundness => 'r'
+  :warmth    => 'w'
+  :spots     => 's'
+  :wiggle    => 'g'
+}
+
+table short_name(measured: Trait) -> Str {
+  :roundness => "round"
+  :warmth    => "warm"
+  :spots     => "spots"
+  :wiggle    => "wiggle"
+}
+
+// The key that turns its dial is underlined, where it first comes.
+fn heading(measured: Trait) -> List<Run> {
+  key = "{dial_key(measured)}"
+  (before, some(after)) = short_name(measured).cut_text(key) else panic("the key is in the name")
+  underlined = tui.Style { bold: true, underline: true }
+  [Run { text: before }, Run { text: key, style: underlined }, Run { text: after }]
 }
 
 fn trait_column(index: Int) -> Int { 16 + 6 * index }
@@ -32,15 +48,11 @@ pub fn draw_example(edit frame: Frame, row: Int, example: Arrival, weights: Weig
   }
 }
 
-// Each heading's underlined letter is the key that turns its dial.
 fn draw_dials(edit frame: Frame, weights: Weights) {
   frame.put(trait_column(0) - 1, 0, " ".repeat(note_column - trait_column(0)), look.plain)
   frame.put(3, 1, "counts for", look.muted)
   for index, measured in Trait.all {
-    (before, key, after) = heading(measured)
-    key_run = Run { text: key, style: tui.Style { bold: true, underline: true } }
-    runs = [Run { text: before }, key_run, Run { text: after }]
-    frame.put_row(trait_column(index), 0, runs)
+    frame.put_row(trait_column(index), 0, heading(measured))
 
     weight = weights[index]
     frame.put(trait_column(index), 1, "●".repeat(weight), look.strong)

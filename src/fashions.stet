@@ -14,7 +14,8 @@ pub data Variety { name: Text, typical: [TypicalLevel; 4] }
 // Each recipe has a lookalike, which is the breed at the same index.
 pub data Fashion {
   headline: Text,
-  // The one trait in which lookalikes differ by much.
+  // The one trait in which lookalikes differ by much. Only tests read it: they check the headline
+  // and the varieties against it, and their simulated players set the dials by it.
   telling: Trait,
   // This trait takes any level at all, whatever the variety, so it only misleads the gate.
   wild: Trait?,

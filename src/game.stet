@@ -29,7 +29,7 @@ pub type Game {
   // No example is on the shelf twice, where it would get two votes.
   claim every a in 0..shelf_size, b in 0..a { @gate.shelf[a].id != @gate.shelf[b].id }
 
-  // The seed's arrivals reach the gate in order, so none is skipped and none is counted twice.
+  // The seed's arrivals reach the gate in order, so none is left out and none is counted twice.
   claim @belt.riders.size == rider_count
   claim every place in 0..@belt.riders.size {
     @belt.riders[place] == seasons.arrival_at(@seed, @belt.tallies.total() + place)
@@ -103,12 +103,7 @@ pub fn Game.step(edit self) -> List<Arrival> {
   claim every stray in old @belt.strays { belt.has_stepped(stray, @belt.strays, result) }
   claim every puppy in result { belt.is_on_last_step(puppy, old @belt.strays) }
 
-  // A step sorts one arrival or none, and the verdict that it got is kept to be shown.
-  claim @belt.tallies.total() == old @belt.tallies.total() + Int(@phase == 0)
-  claim if @phase == 0 {
-    @recent.last() is some(last) and last.verdict == @gate.judge(last.arrival.traits)
-  }
-
+  // It sorts one arrival or none, and the verdict that it got is kept to be shown.
   claim has_run_one_step(old self, self)
 
   home = @belt.walk_strays()

@@ -89,13 +89,20 @@ pub fn App.undo_swap(edit self) {
   @tell("Slot {last.slot + 1}: {last.removed.variety} is back.")
 }
 
-// Pressing a digit twice leaves the shelf, the swaps left and the undo as pressing it once does.
-// Nothing calls this. It's here for its claim, which compares two calls.
-pub fn is_doubled_digit_harmless(start: App, slot: Slot) -> Bool {
-  claim result
+// A claim can't call a method that edits, so the lemma below makes its swaps through this.
+fn swapped(start: App, slot: Slot) -> App {
+  var state = copy start
+  state.swap_into(slot)
+  state
+}
 
-  var once = copy start
-  once.swap_into(slot)
+// Pressing a digit twice leaves the shelf, the swaps left and the undo as pressing it once does.
+pub proof fn doubled_digit_is_harmless(start: App, slot: Slot) {
+  spec once = swapped(start, slot)
+  spec twice = swapped(once, slot)
+  claim twice.game.gate == once.game.gate
+    and twice.license == once.license
+    and twice.last_swap == once.last_swap
 
   // Either the first press was refused, and so is the second, or it has just swapped this slot.
   prove (once.game == start.game
@@ -103,10 +110,4 @@ pub fn is_doubled_digit_harmless(start: App, slot: Slot) -> Bool {
       and once.pick == start.pick
       and once.last_swap == start.last_swap)
     or (once.pick is :newest and once.was_just_swapped(slot))
-
-  var twice = copy once
-  twice.swap_into(slot)
-  twice.game.gate == once.game.gate
-    and twice.license == once.license
-    and twice.last_swap == once.last_swap
 }

@@ -9,6 +9,7 @@ fn keep_score(sorted: Sorting, edit this_year: Report, edit held: License?) -> C
   if passed % season_length != 0 { return none }
 
   if edit held is some(judged) {
+    // allow(slow-guard): it goes through 11 scores at most, once a season.
     judged.judge_season(this_year.score_of(seasons.season_of(sorted.arrival.id)))
   }
 

@@ -1,5 +1,5 @@
 // Plays games to their end, and beyond.
-import ./playing { Player, left, right }
+import ./playing { Player, left, numbered, right }
 
 // Nobody has tended this gate, and the report that loses the game is showing.
 fn neglected(seed: Int) -> Player {
@@ -23,8 +23,7 @@ test "the riders stand still, and the closing card waits for the last puppy" {
   player.wait(6s)
   player.press("\r")
   stopped = player.state.game
-  expect stopped.belt.strays.map(stray => "{stray.puppy.variety} {stray.puppy.id + 1}")
-    == ["Samoyed 199"]
+  expect stopped.belt.strays.map(stray => numbered(stray.puppy)) == ["Samoyed 199"]
   riders = player.screen().lines()[3..7].join("\n")
   for _ in 0..16 {
     expect player.state.card is none and player.screen().lines()[3..7].join("\n") == riders

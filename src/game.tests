@@ -1,4 +1,4 @@
-const year_length = 4 * seasons.season_length
+import ./report { year_length }
 
 fn Game.sort_arrivals(edit self, count: Int) {
   for _ in 0..count * spacing { _ = @step() }
@@ -26,10 +26,6 @@ fn Game.follow_headline(edit self) {
   }
 }
 
-fn Game.right_count(self) -> Int {
-  @belt.tallies.muffins_in_basket + @belt.tallies.puppies_in_box
-}
-
 // The share of arrivals that were sorted rightly in one year of twenty games. The player tends the
 // gate until the end of year `last_tended`.
 fn percent_right(year: Int, last_tended: Int, tend: fn(edit Game)) -> Int {
@@ -37,12 +33,12 @@ fn percent_right(year: Int, last_tended: Int, tend: fn(edit Game)) -> Int {
   for seed in 0..20 {
     var played = Game.new(seed)
     for count in 0..year * year_length {
-      if count == (year - 1) * year_length { right -= played.right_count() }
+      if count == (year - 1) * year_length { right -= played.belt.tallies.right() }
       played.sort_arrivals(1)
       if count < last_tended * year_length { tend(edit played) }
     }
 
-    right += played.right_count()
+    right += played.belt.tallies.right()
   }
 
   100 * right / (20 * year_length)

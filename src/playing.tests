@@ -2,6 +2,7 @@
 import extra/term_ui as ui
 import extra/tui
 import ./app { App }
+import ./arrival { Arrival }
 import ./game
 import ./view
 
@@ -15,6 +16,13 @@ pub fn Player.new(size: (Int, Int) = (80, 24), seed: Int = 1, is_endless: Bool =
   var player = Player { state: App.new(seed, is_endless), session: ui.Session.new(size) }
   player.state.put_card_away()
   _ = player.screen()
+  player
+}
+
+pub fn paused_at(passed: Int, seed: Int = 1, is_endless: Bool = false) -> Player {
+  var player = Player.new(seed: seed, is_endless: is_endless)
+  player.skip_arrivals(passed)
+  player.press(" ")
   player
 }
 
@@ -46,6 +54,14 @@ pub fn Player.skip_arrivals(edit self, count: Int) {
 }
 
 pub fn Player.sorted_count(self) -> Int { @state.game.belt.tallies.total() }
+
+// Its variety, and its place in the order of arrivals, where the first is 1.
+pub fn numbered(example: Arrival) -> Text { "{example.variety} {example.id + 1}" }
+
+pub fn Player.picked(self) -> Text? { @state.pick.sorting().map(past => numbered(past.arrival)) }
+
+// The first slot is 1.
+pub fn Player.in_slot(self, number: Int) -> Text { numbered(@state.game.gate.shelf[number - 1]) }
 
 // The words of the first line that contains `text`, from there on.
 pub fn Player.words_from(edit self, text: Str) -> Text {

@@ -1,25 +1,30 @@
 // Checks which mistake m picks.
 import ../playing { Player, right }
 
-// The first arrival is 1.
-fn Player.pick_after(edit self, keys: Str) -> Int? {
-  @press(keys)
-  @state.pick.sorting().map(past => past.arrival.id + 1)
-}
-
 test "m picks the latest mistake, whatever a skip had picked, and then goes back" {
   var player = Player.new()
-  expect player.pick_after("fff") == 25
+  player.press("fff")
+  expect player.picked() == "Lemon 25"
   player.skip_arrivals(4)
-  for nth in [29, 25, 22, 29] { expect player.pick_after("m") == nth }
+  for mistake in ["Lemon 29", "Lemon 25", "Lemon 22", "Lemon 29"] {
+    player.press("m")
+    expect player.picked() == mistake
+  }
 }
 
 test "m starts again from the latest after another key's pick, or a new mistake" {
   var player = Player.new()
-  expect player.pick_after("fffm") == 25
-  expect player.pick_after("m") == 22
-  expect player.pick_after(right) == 23
-  expect player.pick_after("m") == 25
+  for (keys, picked) in [
+    ("fffm", "Lemon 25"),
+    ("m", "Lemon 22"),
+    (right, "Beagle 23"),
+    ("m", "Lemon 25"),
+  ] {
+    player.press(keys)
+    expect player.picked() == picked
+  }
+
   player.skip_arrivals(4)
-  expect player.pick_after("m") == 29
+  player.press("m")
+  expect player.picked() == "Lemon 29"
 }

@@ -1,23 +1,11 @@
 // Checks where f stops, and what the player is shown there.
 import extra/term_ui as ui
-import ../playing { Player, left }
-
-fn paused_at(passed: Int, seed: Int = 1, is_endless: Bool = false) -> Player {
-  var player = Player.new(seed: seed, is_endless: is_endless)
-  player.skip_arrivals(passed)
-  player.press(" ")
-  player
-}
+import ../playing { Player, left, paused_at }
 
 // Muffins and puppies in the basket, and then in the box.
 fn Player.tallies(edit self) -> List<Int> {
   rows = "{@words_from("basket/")} {@words_from("box__|")}"
   rows.words().filter_map(word => word.to_int())
-}
-
-// The first arrival is 1.
-fn Player.picked(self) -> Text? {
-  @state.pick.sorting().map(past => "{past.arrival.variety} {past.arrival.id + 1}")
 }
 
 test "f skips to a new headline, and then to a mistake, which it picks" {
@@ -58,7 +46,7 @@ test "a skip pauses a running belt, keeps its pace and drops the old pick" {
   var player = Player.new()
   player.wait(18s)
   player.press(left)
-  expect player.sorted_count() == 10 and player.state.pick.sorting()?.arrival.id == 8
+  expect player.sorted_count() == 10 and player.picked() == "Vanilla 9"
   player.press("f")
   expect player.shows("Skipped 6 arrivals to a new headline.")
   expect player.picked() is none and player.shows("▸ p Chihuahua")
@@ -112,8 +100,7 @@ test "a mistake that ends a season counts toward it, and is picked behind its ca
   player.press("f")
   expect player.shows("38 of 50 right in spring") and player.shows("enter back to the paused belt")
   player.press("\r")
-  expect player.shows("Skipped 1 arrival to a mistake.")
-    and player.state.pick.sorting()?.arrival.id == 49
+  expect player.shows("Skipped 1 arrival to a mistake.") and player.picked() == "Pug 50"
 }
 
 test "an endless game's skip runs on through the end of a season" {

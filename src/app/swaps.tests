@@ -1,13 +1,6 @@
 // Checks what the player is shown before a swap, and what a swap costs.
 import random
-import ../playing { Player, left, right }
-
-fn paused_at(passed: Int, is_endless: Bool = false) -> Player {
-  var player = Player.new(is_endless: is_endless)
-  player.skip_arrivals(passed)
-  player.press(" ")
-  player
-}
+import ../playing { Player, left, paused_at, right }
 
 fn Player.shows_blame(edit self) -> Bool {
   notes = @slot_notes().filter(note => not note.is_empty())
@@ -17,8 +10,7 @@ fn Player.shows_blame(edit self) -> Bool {
 test "a pick shows what each swap would gain, and the swap gains just that" {
   var player = paused_at(27)
   player.press("m")
-  expect player.state.pick.sorting()?.arrival.id == 24
-    and player.words_from("▸").starts_with("m Lemon")
+  expect player.picked() == "Lemon 25" and player.words_from("▸").starts_with("m Lemon")
   expect player.words_from("As set now:") == "18 of 20 right"
   expect player.slot_notes() == ["+1", "+2", "-1", "+1", "0", "0", "-1", "-1"]
   player.press("2")
@@ -40,13 +32,7 @@ test "there are no gains while following the newest, or for a pick that's on the
   player.press("{left}{right}")  // This picks the newest.
   expect player.slot_notes().all(note => note.to_int() is not none)
   player.press("1{left}{right}")
-  expect player.state.pick.sorting() is not none and player.shows_blame()
-}
-
-// The first slot is 1, and so is the first arrival.
-fn Player.in_slot(self, number: Int) -> Text {
-  example = @state.game.gate.shelf[number - 1]
-  "{example.variety} {example.id + 1}"
+  expect player.picked() is not none and player.shows_blame()
 }
 
 // It picks the newest arrival and the one before it in turn.
@@ -111,7 +97,7 @@ fn Player.slot_levels(edit self, number: Int) -> List<Int> {
 
 // The 22nd arrival is in slot 2, and 25 have passed.
 fn just_swapped(is_endless: Bool = false) -> Player {
-  var player = paused_at(0, is_endless)
+  var player = paused_at(0, is_endless: is_endless)
   player.press("fff{left.repeat(3)}2")
   expect player.in_slot(2) == "Lemon 22"
   player

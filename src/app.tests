@@ -1,10 +1,10 @@
-fn App.skip_arrivals(edit self, count: Int) {
+fn App.sort_arrivals(edit self, count: Int) {
   for _ in 0..count * game.spacing { @step() }
 }
 
 fn app_after(arrivals: Int, is_endless: Bool = false) -> App {
   var state = App.new(1, is_endless)
-  state.skip_arrivals(arrivals)
+  state.sort_arrivals(arrivals)
   state
 }
 
@@ -22,7 +22,7 @@ test "a pick stays put while the belt runs, even once it's no longer recent" {
   var state = app_after(5)
   expect state.chosen_id() == 4
   state.pick_older()
-  state.skip_arrivals(30)
+  state.sort_arrivals(30)
   state.pick_older()
   expect state.chosen_id() == 3
   state.pick_newer()
@@ -34,7 +34,7 @@ test "going past the newest follows the belt again" {
   state.pick_older()
   state.pick_newer()
   state.pick_newer()
-  state.skip_arrivals(2)
+  state.sort_arrivals(2)
   expect state.chosen_id() == 6
 }
 
@@ -65,7 +65,7 @@ test "a swap that's refused says why, and leaves the last one to undo" {
   before = state.game.gate
   state.swap_into(0)
   expect state.game.gate == before and state.notice.starts_with("Wait")
-  state.skip_arrivals(1)
+  state.sort_arrivals(1)
   state.swap_into(0)
   state.swap_into(1)
   expect state.notice.contains("already on the shelf")
@@ -79,7 +79,7 @@ test "each year's report agrees with the tallies, season by season" {
     var by_season = List<Int>()
     for _ in 0..4 {
       expect state.card is none
-      state.skip_arrivals(year_length / 4)
+      state.sort_arrivals(year_length / 4)
       counts = state.game.belt.tallies
       by_season.push(counts.muffins_in_basket + counts.puppies_in_box - counted)
       counted += by_season[by_season.size - 1]

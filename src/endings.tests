@@ -4,7 +4,7 @@ import ./playing { Player, left, numbered, right }
 // Nobody has tended this gate, and the report that loses the game is showing.
 fn neglected(seed: Int) -> Player {
   var player = Player.new(seed: seed)
-  player.skip_arrivals(200)
+  player.sort_arrivals(200)
   expect player.shows("report for year 1") and player.shows("You hold 3 warnings")
   player
 }
@@ -61,9 +61,9 @@ test "after the closing card, the player can look back but change nothing" {
 
 test "a swap from just before the end can't be undone, even while puppies are walking" {
   var player = Player.new(seed: 2)
-  player.skip_arrivals(199)
+  player.sort_arrivals(199)
   player.press("1")
-  player.skip_arrivals(1)
+  player.sort_arrivals(1)
   decided = player.state.game
   player.press("\ru2rG")
   expect player.state.card is none and player.state.game == decided
@@ -71,9 +71,9 @@ test "a swap from just before the end can't be undone, even while puppies are wa
 
 test "a starts the same seed afresh and running, and keeps only the pace" {
   var player = Player.new(seed: 2)
-  player.skip_arrivals(199)
+  player.sort_arrivals(199)
   player.press("1r+x")
-  player.skip_arrivals(1)
+  player.sort_arrivals(1)
   player.press("\r")
   player.wait(6s)
   player.press(each("", "\r", "\r {left}", "\r?"))
@@ -106,7 +106,7 @@ test "a and n do nothing before the closing card, in a first game or a second" {
   var player = Player.new(seed: 2)
   for _ in 0..2 {
     for count in [27, 23, 150] {  // Then comes play, a season's card, and the deciding report.
-      player.skip_arrivals(count)
+      player.sort_arrivals(count)
       player.expect_no_rematch()
     }
 
@@ -178,13 +178,13 @@ test "however a game is decided, Enter alone reaches its closing card" (
 ) {
   var player = Player.new(seed: seed)
   player.state.change_pace(notches)
-  player.skip_arrivals(each(0, 49))
+  player.sort_arrivals(each(0, 49))
   player.press("RRWWSSGG")
   last_keys = each("", "f", " f", " ?\r ")
   while not player.state.is_decided() {
-    player.skip_arrivals(49 - player.sorted_count() % 50)
+    player.sort_arrivals(49 - player.sorted_count() % 50)
     player.press(last_keys)
-    if player.state.card is none { player.skip_arrivals(1) }
+    if player.state.card is none { player.sort_arrivals(1) }
     player.press("\r")
   }
 

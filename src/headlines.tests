@@ -24,7 +24,7 @@ fn Player.headline(edit self) -> Text { @screen().lines()[1].trim() }
 
 // Runs the belt until this many have passed the gate, and returns the headline then.
 fn Player.headline_at(edit self, passed: Int) -> Text {
-  @skip_arrivals(passed - @sorted_count())
+  @sort_arrivals(passed - @sorted_count())
   if @state.card is not none { @press("\r") }
   @headline()
 }
@@ -34,7 +34,7 @@ test "a game opens with the opening varieties' headline, which stays until the f
   expect player.headline_at(0) == opening
   expect player.headline_at(15) == opening
   expect player.headline_at(16) == showers and player.words_from("▸").starts_with("p Chihuahua")
-  player.skip_arrivals(1)
+  player.sort_arrivals(1)
   expect player.words_from("▸").starts_with("p Pug")
 }
 
@@ -45,13 +45,13 @@ test "spring's headline stays for the first 16 arrivals of summer" {
   }
 
   expect player.headline_at(66) == heatwave
-  player.skip_arrivals(1)
+  player.sort_arrivals(1)
   expect player.words_from("▸").starts_with("p Golden")
 }
 
 test "picking an older arrival doesn't bring back an older headline" {
   var player = Player.new()
-  player.skip_arrivals(66)
+  player.sort_arrivals(66)
   for key in [" ", left, left, left, left, left, "1", "r"] {
     player.press(key)
     expect player.headline() == heatwave
@@ -60,7 +60,7 @@ test "picking an older arrival doesn't bring back an older headline" {
 
 test "winter's headline stays across the end of the year" {
   var player = Player.new(is_endless: true)
-  player.skip_arrivals(200)
+  player.sort_arrivals(200)
   expect player.screen().contains("report for year 1")
   for passed in [200, 215] {
     expect player.headline_at(passed) == woollens and player.screen().contains("spring of year 2")

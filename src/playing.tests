@@ -21,7 +21,7 @@ pub fn Player.new(size: (Int, Int) = (80, 24), seed: Int = 1, is_endless: Bool =
 
 pub fn paused_at(passed: Int, seed: Int = 1, is_endless: Bool = false) -> Player {
   var player = Player.new(seed: seed, is_endless: is_endless)
-  player.skip_arrivals(passed)
+  player.sort_arrivals(passed)
   player.press(" ")
   player
 }
@@ -46,7 +46,7 @@ pub fn Player.wait(edit self, time: Duration) {
 
 // This runs the belt without the view, which is much quicker than waiting. It puts away any
 // season's card that it runs past.
-pub fn Player.skip_arrivals(edit self, count: Int) {
+pub fn Player.sort_arrivals(edit self, count: Int) {
   for _ in 0..count * game.spacing {
     if @state.card is some(:season) { @state.put_card_away() }
     @state.step()

@@ -47,7 +47,7 @@ test "q quits at once before the first arrival, and once the game is decided" {
   )
 
   var player = Player.new()
-  player.skip_arrivals(passed)
+  player.sort_arrivals(passed)
   player.press(keys)
   expect player.shows(words)
   player.press("q")
@@ -97,14 +97,14 @@ test "q never ends a game that's under way, and Enter then loses nothing" (
   typed: List<Printable>,
 ) {
   var player = Player.new(seed: seed, is_endless: each(false, true))
-  player.skip_arrivals(passed)
+  player.sort_arrivals(passed)
   player.press(each("", "?", " m", "m1", "ffff"))
   if player.state.is_decided() { return }
 
   screen = player.screen()
   before = player.state
-  strays = typed.first_items(8).filter(key => key != 'y').map(key => "{Char(key)}")
-  for key in ["q", "q", left, right, "\x1b"] + strays {
+  other_keys = typed.first_items(8).filter(key => key != 'y').map(key => "{Char(key)}")
+  for key in ["q", "q", left, right, "\x1b"] + other_keys {
     player.press(key)
     player.session.advance(2s)
     expect player.shows(question) and not player.session.has_quit()

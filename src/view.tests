@@ -37,7 +37,7 @@ test "at the gentle pace, the third arrival passes in the tenth second" {
 
 test "the screen shows each tally in its own place" {
   var player = Player.new()
-  player.skip_arrivals(150)
+  player.sort_arrivals(150)
   player.press("\r")
   counts = player.state.game.belt.tallies
   expect player.words_from("basket/") == "{counts.muffins_in_basket} ✓ {counts.puppies_in_basket} ✗"
@@ -113,7 +113,7 @@ fn Player.shown_voters(edit self) -> List<Text> {
 
 test "every recent arrival can be picked, and shows the examples that swayed the gate" {
   var player = Player.new()
-  player.skip_arrivals(90)
+  player.sort_arrivals(90)
   for past in player.state.game.recent.reversed() {
     expect player.words_from("▸").contains(past.arrival.variety)
     expect player.shown_voters() == past.verdict.voters.map(voter => {
@@ -130,7 +130,7 @@ test "every recent arrival can be picked, and shows the examples that swayed the
 
 test "a verdict is shown as it was, beside what the gate would do now" {
   var player = Player.new()
-  player.skip_arrivals(5)
+  player.sort_arrivals(5)
   while player.state.chosen()?.verdict.bin != :box { player.press(left) }
   voters = player.shown_voters()
   expect not player.screen().contains("(now:")
@@ -141,7 +141,7 @@ test "a verdict is shown as it was, beside what the gate would do now" {
 test "a verdict dims the traits that didn't count then, however the dials are turned later" {
   var player = Player.new()
   player.press("WW")
-  player.skip_arrivals(1)
+  player.sort_arrivals(1)
   player.press("wGG")
   rows = player.frame().runs()
   expect dimmed_traits(rows[9]) == [false, false, false, true]  // The shelf is as it's set now.
@@ -152,7 +152,7 @@ test "a verdict dims the traits that didn't count then, however the dials are tu
 
 test "a digit shelves the arrival, and the notice gives way to the keys again" {
   var player = Player.new()
-  player.skip_arrivals(3)
+  player.sort_arrivals(3)
   player.press(" 8")
   expect player.state.game.gate.shelf[7].id == 2 and player.screen().contains("Slot 8:")
   player.wait(notice_time)
@@ -179,7 +179,7 @@ test "a notice shows for 3 seconds after the key that gave it" (
   presses: List<(NoticeKey, Tenths)>,
 ) {
   var player = Player.new()
-  player.skip_arrivals(each(0, 1))
+  player.sort_arrivals(each(0, 1))
   player.press(" ")
   for (key, tenths) in presses.first_items(6) {
     player.press(["1", "u", "m"][key])  // Each gives a notice, as the gate hasn't yet been wrong.
@@ -192,7 +192,7 @@ test "a notice shows for 3 seconds after the key that gave it" (
 
 test "an example that swayed the gate is still shown after it's swapped out" {
   var player = Player.new()
-  player.skip_arrivals(3)
+  player.sort_arrivals(3)
   before = player.shown_voters()
   slot = player.state.game.recent[2].verdict.voters[0].slot
   player.press("{slot + 1}")
@@ -204,7 +204,7 @@ test "no keys break the tallies, or put an example on the shelf twice" (choices:
   for choice in choices.first_items(60) {
     events = player.session.active_events()
     if choice % 4 == 3 {
-      player.skip_arrivals(7)
+      player.sort_arrivals(7)
       arrivals += 7
     } else {
       event = events[choice / 4 % events.size]
@@ -244,14 +244,14 @@ test "the map is the right way up, and follows the dials and the axes" {
 test "the map turns red as the shelf goes stale" {
   var player = Player.new()
   expect player.map_rows().join("").count("×") == 0
-  player.skip_arrivals(95)
+  player.sort_arrivals(95)
   expect player.map_rows().join("").count("×") > 30
   expect player.words_from("As set now:") == "{player.state.game.rehearse()} of 20 right"
 }
 
 test "the year's report holds the belt until Enter, whatever else is pressed" {
   var player = Player.new(is_endless: true)
-  player.skip_arrivals(199)
+  player.sort_arrivals(199)
   player.wait(2s)
   before = player.state.game.gate
   player.press("1r m")
@@ -265,7 +265,7 @@ test "the year's report holds the belt until Enter, whatever else is pressed" {
 
 test "a season's card holds the belt until Enter, whatever else is pressed" {
   var player = Player.new()
-  player.skip_arrivals(49)
+  player.sort_arrivals(49)
   player.wait(2s)
   before = player.state.game
   player.press("1r m")
@@ -281,7 +281,7 @@ test "a season's card holds the belt until Enter, whatever else is pressed" {
 test "an endless game has reports, but no season's cards and no end" {
   var player = Player.new(is_endless: true)
   for passed in 1..=602 {
-    player.skip_arrivals(1)
+    player.sort_arrivals(1)
     expect (player.state.card is not none) == (passed % 200 == 0)
     if passed % 200 == 0 {
       screen = player.screen()
@@ -389,7 +389,7 @@ test "every headline fits the smallest screen" {
 
 test "no piece of a heading's rule shows between its words" {
   var player = Player.new()
-  player.skip_arrivals(20)
+  player.sort_arrivals(20)
   player.press(left)
   expect player.words_from("round ").starts_with("warm spots wiggle age")
   expect not player.words_from("Recent").contains("─")
@@ -412,7 +412,7 @@ test "the map's legend can be read on a terminal with 16 colors" {
 
 test "nothing is written in its background's color, whatever the terminal" (seed: Int, age: u8) {
   var player = Player.new(seed: seed)
-  player.skip_arrivals(each(age, 200))  // The report comes at 200.
+  player.sort_arrivals(each(age, 200))  // The report comes at 200.
   player.press(each("", "m1", "?"))
   for row in player.frame().runs() {
     for palette in colors.ColorSupport.all {
@@ -437,7 +437,7 @@ fn ticks_in(row: [tui.Run]) -> Text {
 test "a right verdict has a green ✓ and a mistake a red ✗, at the gate and in the tallies too" {
   (passed, rider, tick) = each((1, "p Chihuahua", "green ✓"), (22, "m Lemon", "red ✗"))
   var player = Player.new()
-  player.skip_arrivals(passed)
+  player.sort_arrivals(passed)
   expect player.words_from("▸").starts_with(rider) and player.words_from("▸").contains(" box ")
 
   rows = player.frame().runs()
@@ -455,7 +455,7 @@ test "the help's ✗ is red, like those on the shelf that it explains" {
 
 test "a ✓ is green and a ✗ is red wherever they're drawn, cards and all" (seed: Int, age: u8) {
   var player = Player.new(each((80, 24), (140, 40)), seed)
-  player.skip_arrivals(each(age, 200))  // The report comes at 200.
+  player.sort_arrivals(each(age, 200))  // The report comes at 200.
   for keys in ["", "\r", "m", "1", "?"] {
     player.press(keys)
     expect_tick_colors(player.frame())
@@ -465,7 +465,7 @@ test "a ✓ is green and a ✗ is red wherever they're drawn, cards and all" (se
 test "a very old example isn't shown as younger than it is" {
   set_time_limit(120s)
   var player = Player.new(is_endless: true)
-  player.skip_arrivals(112_060)
+  player.sort_arrivals(112_060)
   player.press("\r")
   expect player.words_from("1 m Vanilla").contains(" 10k+ ✗5 ")
 }
@@ -478,18 +478,18 @@ test "the mistakes to spare run down, and a missed mark earns its warning at the
     (94, " 0 mistakes to spare"),
     (95, "pass mark missed"),
   ] {
-    player.skip_arrivals(passed - player.sorted_count())
+    player.sort_arrivals(passed - player.sorted_count())
     expect player.screen().contains(spare) and player.screen().contains("0 warnings  12 swaps left")
   }
 
-  player.skip_arrivals(5)
+  player.sort_arrivals(5)
   player.press("\r")
   expect player.screen().contains("1 warning ") and player.screen().contains("15 mistakes to spare")
 }
 
 test "the fullest title bar fits any window, and a notice hides nothing about the license" {
   var player = Player.new((each(80..=100), 24))
-  player.skip_arrivals(1)
+  player.sort_arrivals(1)
   player.press("++u")
   expect player.words_from("spring")
     == "of year 1 ·········· zoomies 0 warnings 12 swaps left honesty 100%"

@@ -53,7 +53,7 @@ test "every number on the screen is still right as it gains digits" {
   var player = Player.new(is_endless: true), plain = PlainGame.new(1, is_endless: true)
   for count in [9, 10, 99, 100, 999, 1000, 9999, 10_000, 99_999, 100_000] {
     while plain.history.size < count {
-      player.skip_arrivals(1)
+      player.sort_arrivals(1)
       plain.make(:run(8))
     }
 

@@ -5,7 +5,7 @@ test "m picks the latest mistake, whatever a skip had picked, and then goes back
   var player = Player.new()
   player.press("fff")
   expect player.picked() == "Lemon 25"
-  player.skip_arrivals(4)
+  player.sort_arrivals(4)
   for mistake in ["Lemon 29", "Lemon 25", "Lemon 22", "Lemon 29"] {
     player.press("m")
     expect player.picked() == mistake
@@ -24,7 +24,7 @@ test "m starts again from the latest after another key's pick, or a new mistake"
     expect player.picked() == picked
   }
 
-  player.skip_arrivals(4)
+  player.sort_arrivals(4)
   player.press("m")
   expect player.picked() == "Lemon 29"
 }

@@ -72,10 +72,10 @@ test "no more swaps are promised in a game that's sure to be lost first" {
 
 test "a new season has 12 swaps, and undoing last season's gives none back" {
   var player = Player.new()
-  player.skip_arrivals(49)
+  player.sort_arrivals(49)
   player.press("1")
   expect player.state.swaps_left() == 11
-  player.skip_arrivals(1)
+  player.sort_arrivals(1)
   player.press("\r")
   expect player.state.swaps_left() == 12 and player.state.notice == ""
   player.press("u")
@@ -131,7 +131,7 @@ test "a doubled digit is refused on a running belt too, until the next arrival p
 test "another slot, a pick or a new arrival lets the next swap through" {
   (passing, keys, number, nth) = each((0, "3", 3, 25), (0, "m2", 2, 25), (1, "2", 2, 26))
   var player = just_swapped()
-  player.skip_arrivals(passing)
+  player.sort_arrivals(passing)
   player.press(keys)
   expect player.in_slot(number).ends_with(" {nth}") and player.shows("10 swaps left")
 }
@@ -160,7 +160,7 @@ test "hammering the keys gets 12 swaps a season, and no more" (seed: Int) {
         most = max(most, made)
       }
 
-      player.skip_arrivals(1)
+      player.sort_arrivals(1)
     }
 
     expect most == 12

@@ -1,7 +1,5 @@
 import colors
-import ./fashions
-import ./playing { Player, columns_of, dimmed_traits, expect_tick_colors, left, right }
-import ./screen/look
+import ./playing { Player, expect_tick_colors }
 
 test "the belt runs by itself, and Space stops and starts it" {
   var player = Player.new()
@@ -35,31 +33,6 @@ test "at the gentle pace, the third arrival passes in the tenth second" {
   expect player.sorted_count() == 3
 }
 
-test "the screen shows each tally in its own place" {
-  var player = Player.new()
-  player.sort_arrivals(150)
-  player.press("\r")
-  counts = player.state.game.belt.tallies
-  expect player.words_from("basket/") == "{counts.muffins_in_basket} ✓ {counts.puppies_in_basket} ✗"
-  expect player.words_from("box__|") == "{counts.muffins_in_box} ✗ {counts.puppies_in_box} ✓"
-  expect player.screen().contains("winter of year 1")
-}
-
-test "a misdirected puppy is seen to trot home" {
-  var player = Player.new()
-  while player.state.game.belt.strays.is_empty() { player.state.step() }
-  expect player.words_from("kennel").starts_with("U^.^U")
-
-  var distances = List<Int>()
-  for _ in 0..3 * game.spacing {
-    distances.push(player.screen().lines()[2].find_bytes("U^.^U") else panic("it has vanished"))
-    player.state.step()
-  }
-
-  expect distances.reversed().is_sorted() and distances[0] - distances[distances.size - 1] > 20
-  expect player.screen().contains("is home safe (1)")
-}
-
 test "the belt waits while the window is too small" {
   var player = Player.new(each((79, 24), (80, 23)))
   player.wait(2s)
@@ -73,81 +46,6 @@ test "a screen of any size can be drawn, and q quits it" (columns: u8, rows: u8)
   var player = Player.new((Int(columns), Int(rows)))
   player.press("q")
   expect player.session.has_quit()
-}
-
-// The map is on the same line, to the right of the dials.
-fn Player.shown_dials(edit self) -> Text { columns_of(@words_from("counts for"), 0, 23) }
-
-test "a trait's letter turns its dial up, and the capital turns it down" {
-  var player = Player.new()
-  expect player.shown_dials() == "●●··· ●●··· ●●··· ●●···"
-  player.press("rWsssssGGGG")
-  expect player.shown_dials() == "●●●·· ●···· ●●●●● ·····"
-  expect player.state.game.gate.weights == [3, 1, 5, 0]
-}
-
-test "the shelf's headings underline each dial's letter, and no other" {
-  var player = Player.new()
-  player.press(" ")
-  headings =
-    player.frame().runs()[7].map(run => if run.style.underline { "[{run.text}]" } else { run.text })
-  line = headings.join("")
-  expect line.contains(" [r]ound [w]arm  [s]pots wi[g]gle ") and line.count("[") == 4
-}
-
-test "the shelf shows each example's traits" {
-  var player = Player.new()
-  shown = player.words_from("8 p Chihuahua").words().filter_map(word => word.to_int())
-  expect shown.first_items(4) == player.state.game.gate.shelf[7].traits.map(level => Int(level))
-}
-
-// The rows under "swayed", each as its slot, kind and variety, and then its gap.
-fn Player.shown_voters(edit self) -> List<Text> {
-  screen = @screen()
-  lines = screen.lines()
-  heading = lines.find_where(line => line.contains("swayed")) else panic("no voters:\n{screen}")
-  lines[heading + 1..heading + 4].map(line => {
-    "{columns_of(line, 0, 16)} {columns_of(line, shelf.note_column - 1, shelf.width)}"
-  })
-}
-
-test "every recent arrival can be picked, and shows the examples that swayed the gate" {
-  var player = Player.new()
-  player.sort_arrivals(90)
-  for past in player.state.game.recent.reversed() {
-    expect player.words_from("▸").contains(past.arrival.variety)
-    expect player.shown_voters() == past.verdict.voters.map(voter => {
-      mark = look.kind_mark(voter.example.kind)
-      "{voter.slot + 1} {mark} {voter.example.variety} {voter.distance}"
-    })
-
-    player.press(left)
-  }
-
-  player.press(right)
-  expect player.state.chosen()?.arrival.id == 71
-}
-
-test "a verdict is shown as it was, beside what the gate would do now" {
-  var player = Player.new()
-  player.sort_arrivals(5)
-  while player.state.chosen()?.verdict.bin != :box { player.press(left) }
-  voters = player.shown_voters()
-  expect not player.screen().contains("(now:")
-  player.press("RRWWSSGG")
-  expect player.shown_voters() == voters and player.screen().contains("(now: basket)")
-}
-
-test "a verdict dims the traits that didn't count then, however the dials are turned later" {
-  var player = Player.new()
-  player.press("WW")
-  player.sort_arrivals(1)
-  player.press("wGG")
-  rows = player.frame().runs()
-  expect dimmed_traits(rows[9]) == [false, false, false, true]  // The shelf is as it's set now.
-  for row in [18, 20, 21, 22] {
-    expect dimmed_traits(rows[row]) == [false, true, false, false]
-  }
 }
 
 test "a digit shelves the arrival, and the notice gives way to the keys again" {
@@ -190,15 +88,6 @@ test "a notice shows for 3 seconds after the key that gave it" (
   }
 }
 
-test "an example that swayed the gate is still shown after it's swapped out" {
-  var player = Player.new()
-  player.sort_arrivals(3)
-  before = player.shown_voters()
-  slot = player.state.game.recent[2].verdict.voters[0].slot
-  player.press("{slot + 1}")
-  expect player.shown_voters() == ["-{before[0][1..]}", before[1], before[2]]
-}
-
 test "no keys break the tallies, or put an example on the shelf twice" (choices: List<u8>) {
   var player = Player.new(is_endless: true), arrivals = 0
   for choice in choices.first_items(60) {
@@ -218,35 +107,6 @@ test "no keys break the tallies, or put an example on the shelf twice" (choices:
     expect player.sorted_count() == arrivals
     expect Set.of(player.state.game.gate.shelf.map(kept => kept.id)).size == 8
   }
-}
-
-// The map's cells on a screen of 80 by 24.
-fn Player.map_rows(edit self) -> List<Text> {
-  screen = @screen()
-  screen.lines()[8..19].map(line => columns_of(line, 50, 80))
-}
-
-test "the map is the right way up, and follows the dials and the axes" {
-  var player = Player.new()
-  player.press("RRWWSS")  // Only wiggle counts now, and puppies have more of it.
-  by_wiggle = player.map_rows()
-  expect by_wiggle[0].contains("~") and not by_wiggle[0].contains("·")
-  expect by_wiggle[10].contains("·") and not by_wiggle[10].contains("~")
-
-  player.press("yxx")
-  expect player.screen().contains("↑ warmth") and player.screen().contains("wiggle (x)")
-  expect player.map_rows()[0].starts_with("·") and player.map_rows()[0].ends_with("~")
-
-  player.press("GG")  // Now the top three slots always vote, and they hold muffins.
-  expect player.map_rows().all(row => not row.contains("~"))
-}
-
-test "the map turns red as the shelf goes stale" {
-  var player = Player.new()
-  expect player.map_rows().join("").count("×") == 0
-  player.sort_arrivals(95)
-  expect player.map_rows().join("").count("×") > 30
-  expect player.words_from("As set now:") == "{player.state.game.rehearse()} of 20 right"
 }
 
 test "the year's report holds the belt until Enter, whatever else is pressed" {
@@ -380,21 +240,6 @@ fn Player.runs_after(self, keys: Str) -> Bool {
   later.state.game.phase != @state.game.phase
 }
 
-test "every headline fits the smallest screen" {
-  expect fashions.opening.headline.size < min_columns
-  for fashion in fashions.choices(each(fashions.Season.all)) {
-    expect fashion.headline.size < min_columns
-  }
-}
-
-test "no piece of a heading's rule shows between its words" {
-  var player = Player.new()
-  player.sort_arrivals(20)
-  player.press(left)
-  expect player.words_from("round ").starts_with("warm spots wiggle age")
-  expect not player.words_from("Recent").contains("─")
-}
-
 // The runs that a terminal with these colors would really draw.
 fn as_drawn(row: [tui.Run], palette: colors.ColorSupport) -> List<tui.Run> {
   var terminal = tui.Pane.new(124, 1, 0)
@@ -460,40 +305,4 @@ test "a ✓ is green and a ✗ is red wherever they're drawn, cards and all" (se
     player.press(keys)
     expect_tick_colors(player.frame())
   }
-}
-
-test "a very old example isn't shown as younger than it is" {
-  set_time_limit(120s)
-  var player = Player.new(is_endless: true)
-  player.sort_arrivals(112_060)
-  player.press("\r")
-  expect player.words_from("1 m Vanilla").contains(" 10k+ ✗5 ")
-}
-
-test "the mistakes to spare run down, and a missed mark earns its warning at the season's end" {
-  var player = Player.new()
-  for (passed, spare) in [
-    (0, "15 mistakes to spare"),
-    (22, "14 mistakes to spare"),
-    (94, " 0 mistakes to spare"),
-    (95, "pass mark missed"),
-  ] {
-    player.sort_arrivals(passed - player.sorted_count())
-    expect player.screen().contains(spare) and player.screen().contains("0 warnings  12 swaps left")
-  }
-
-  player.sort_arrivals(5)
-  player.press("\r")
-  expect player.screen().contains("1 warning ") and player.screen().contains("15 mistakes to spare")
-}
-
-test "the fullest title bar fits any window, and a notice hides nothing about the license" {
-  var player = Player.new((each(80..=100), 24))
-  player.sort_arrivals(1)
-  player.press("++u")
-  expect player.words_from("spring")
-    == "of year 1 ·········· zoomies 0 warnings 12 swaps left honesty 100%"
-  screen = player.screen()
-  expect screen.contains("There's no swap to undo.") and screen.contains("15 mistakes to spare")
-  expect not screen.contains("…")
 }

@@ -53,6 +53,15 @@ pub fn Player.sort_arrivals(edit self, count: Int) {
   }
 }
 
+// Whether the belt would move if the player pressed these keys and waited.
+pub fn Player.runs_after(self, keys: Str) -> Bool {
+  var later = copy self
+  later.press(keys)
+  later.session.advance(300ms)
+  _ = later.screen()
+  later.state.game.phase != @state.game.phase
+}
+
 pub fn Player.sorted_count(self) -> Int { @state.game.belt.tallies.total() }
 
 // Its variety, and its place in the order of arrivals, where the first is 1.

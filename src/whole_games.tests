@@ -3,6 +3,7 @@
 import random
 import extra/tui
 import ./arrival { Arrival, Kind, Trait }
+import ./careful_player { skipping_game, waiting_game }
 import ./plain_game { Move, Passing, PlainGame, letter }
 import ./plain_map
 import ./playing { Player, columns_of, dimmed_traits, expect_tick_colors, left, right }
@@ -87,42 +88,6 @@ test "a voter that has moved to another slot still has a dash" {
   expect play(1, (80, 24), moves).lines()[20].starts_with(" - p Chihuahua")
 }
 
-// A careful player follows each headline, and shelves each mistake over the oldest of its kind.
-fn careful_game(seed: Int) -> (List<Move>, PlainGame) {
-  var plain = PlainGame.new(seed), moves = List<Move>(), waited = 0
-  while not plain.is_over() {
-    tending = careful_moves(plain)
-    if waited == 400 or (waited > 0 and not tending.is_empty()) {
-      moves.push(:run(replace(edit waited, 0)))
-    }
-
-    for move in tending { plain.make(move) }
-    moves.extend(tending)
-    plain.make(:run(8))
-    waited += 8
-  }
-
-  moves.extend([:run(waited), :run(24)])
-  (moves, plain)
-}
-
-fn careful_moves(plain: PlainGame) -> List<Move> {
-  var moves = List<Move>()
-  fashion = seasons.fashion_at(plain.seed, plain.history.size)
-  for index, dial in Trait.all {
-    wanted = if fashion.telling == dial { 5 } else if fashion.wild == dial { 0 } else { 2 }
-    for _ in plain.dials[index]..wanted { moves.push(:turn_up(dial)) }
-    for _ in wanted..plain.dials[index] { moves.push(:turn_down(dial)) }
-  }
-
-  if plain.history.last() is some(last) and last.is_mistake() {
-    slot = plain.shelf.find_min_by(kept => (kept.kind != last.arrival.kind, max(kept.id, -1)))
-    moves.push(:shelve(slot else panic("the shelf is never empty")))
-  }
-
-  moves
-}
-
 test "a careful player can win, or lose in the very last season" {
   set_time_limit(120s)
   (seed, scores, ending) = each(
@@ -131,7 +96,7 @@ test "a careful player can win, or lose in the very last season" {
     (3, [41, 43, 45, 44, 40, 42, 46, 42, 44, 50, 47, 39], "1 warning  license won"),
   )
 
-  (moves, plain) = careful_game(seed)
+  (moves, plain) = waiting_game(seed)
   expect plain.judged().map(season => season.score) == scores
   warnings = plain.judged().map(season => "{season.after}").join("")
   expect warnings == ["000000001011", "000000111223", "000000001001"][seed - 1]
@@ -146,36 +111,20 @@ test "a careful player can win, or lose in the very last season" {
 test "a careful player who only ever skips plays the same game as one who waits" {
   set_time_limit(120s)
   seed = each(1, 2)
-  var plain = PlainGame.new(seed), moves = List<Move>()
-  while not plain.is_over() {
-    for move in careful_moves(plain) + [:skip] {
-      plain.make(move)
-      moves.push(move)
-    }
-  }
-
-  expect plain.history == careful_game(seed).1.history
+  (moves, plain) = skipping_game(seed)
+  expect plain.history == waiting_game(seed).1.history
   screen = play(seed, (80, 24), moves + [:skip, :run(24)])
   expect screen.contains(if seed == 1 { "license won" } else { "license lost" })
 }
 
 test "a careful player has a fair first year, and a party at the end" {
   set_time_limit(120s)
-  var player = Player.new(), plain = PlainGame.new(1)
-  while not plain.is_over() {
-    for move in careful_moves(plain) + [:skip] {
-      plain.make(move)
-      make(edit player, move)
-    }
+  var player = player_after(1, skipping_game(1, years: 1).0)
+  expect player.words_from("the year").contains(" 87% ")
+  expect player.shows("A fair year. Only a few customers were licked by their breakfast.")
 
-    if plain.history.size == 200 {
-      expect player.words_from("the year").contains(" 87% ")
-      expect player.shows("A fair year. Only a few customers were licked by their breakfast.")
-    }
-
-    player.press("\r")
-  }
-
+  player = player_after(1, skipping_game(1).0)
+  player.press("\r")
   player.wait(6s)
   for words in [
     "You won!",
@@ -190,18 +139,11 @@ test "a careful player has a fair first year, and a party at the end" {
 
 test "a game that's lost in its last season has no party, however often its card is seen" {
   set_time_limit(120s)
-  var player = Player.new(seed: 2), plain = PlainGame.new(2)
-  while not plain.is_over() {
-    for move in careful_moves(plain) + [:skip] {
-      plain.make(move)
-      make(edit player, move)
-    }
-
-    player.press("\r")
-  }
-
+  (moves, plain) = skipping_game(2)
   expect plain.judged().map(season => season.score)
     == [44, 40, 40, 46, 43, 46, 39, 45, 47, 44, 47, 41]
+  var player = player_after(2, moves)
+  player.press("\r")
   player.wait(6s)
   for _ in 0..2 {
     expect_closing(player.frame(), plain)
@@ -255,6 +197,17 @@ fn play(seed: Int, size: (Int, Int), moves: [Move], is_endless: Bool = false) ->
   }
 
   player.screen()
+}
+
+// Unlike play, this checks nothing, and leaves up any card that the last move brings.
+fn player_after(seed: Int, moves: [Move]) -> Player {
+  var player = Player.new(seed: seed)
+  for move in moves {
+    player.press("\r")
+    make(edit player, move)
+  }
+
+  player
 }
 
 fn make(edit player: Player, move: Move) {

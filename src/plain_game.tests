@@ -42,6 +42,14 @@ pub fn Passing.mark(self) -> Text {
   if @is_mistake() { kind.upper_ascii() } else { kind }
 }
 
+pub fn count_of(passings: [Passing], kind: Kind, taken_for: Kind) -> Int {
+  passings.count(past => past.arrival.kind == kind and past.taken_for() == taken_for)
+}
+
+pub fn percent_right(passings: [Passing]) -> Int {
+  100 * passings.count(past => not past.is_mistake()) / passings.size
+}
+
 pub data PlainGame {
   seed: Int,
   shelf: List<Arrival>,

@@ -1,28 +1,56 @@
 # Muffin or Puppy
 
-A terminal game. A bakery and a kennel share one belt, and a gate sends each arrival to the basket
-or the box by copying the majority of the three most similar examples on its shelf. Recipes and
-breeds drift with the seasons, so you keep the gate honest by swapping its examples and turning the
-dials that say how much each trait counts. Keep its license for three years, and you win.
+This is a terminal game about a machine that learns from examples, and what happens when they go stale.
+
+A bakery and a kennel share one belt. Muffins belong in the basket, and puppies belong in the box. A gate
+sorts them by four traits: roundness, warmth, spots and wiggle. It finds the three examples on its shelf
+that are most like each arrival, and copies their majority. But recipes and breeds drift with the seasons,
+so you keep the gate honest by swapping its examples, and by turning the dials that say how much each
+trait counts. If you keep its license for three years, you win.
+
+## A first game
+You need a terminal of at least 80 columns by 24 rows. Build the game and start it:
+
+    stet build
+    tmp/main --seed 1
+
+1. The game opens on its help. Press Enter to put that away, and the belt starts to run.
+2. Press f straight away. The belt skips to the 16th arrival and pauses, because there's a new headline.
+3. Press f again. The last line says "Skipped 6 arrivals to a mistake." The gate has sent a lemon muffin
+   to the puppies' box.
+4. Press f a third time, and it does the same to another. Your screen is now the one that's pictured
+   below, once the notice in its last line has gone. Two Labradors outvoted a blueberry muffin, because
+   the shelf has nothing like a Lemon.
+5. Slot 2 shows `+2`, which is the best gain, so press 2. The last line says "Slot 2: Lemon takes the
+   place of Vanilla. Press u to undo." Under the map, "As set now" rises to 20 of 20 right.
+6. Press q. The game asks "Quit this game? It isn't saved." Press y, and it prints this line:
+
+       The gate got 23 of 25 right. For the same belt again, add --seed 1
+
+A seed gives the same seasons and arrivals every time, and without `--seed` the game picks one. With
+`--endless` you play year after year, with free swaps and nothing to win or lose.
+
+## The screen
+To reach this screen, run `tmp/main --seed 1`, press Enter and then f three times, and wait 3 seconds.
 
      spring of year 1 ▪▪▪▪▪·····  PAUSED     0 warnings  12 swaps left  honesty 90%
      Sun and showers scramble warmth. Pugs pass for buns, but for the spots.
     ⌂ kennel                                                   13 mistakes to spare
-          ) )     * *     * *             * *  ╔═════╗  (. :)     muffins   puppies
-    ^U   /   \   U^.^U   U^.^U   / . \   U^.^U ║ ✓ ↗ ║ \basket/      12 ✓       0 ✗
-     )  ~\|||/  ~/:•:\  ~/:•:\  ~\|||/  ~/:•:\ ║     ║
-    o═══o═══o═══o═══o═══o═══o═══o═══o═══o═══o══╩═════╩ |_box__|       2 ✗      13 ✓
+    *     * *             * *     * *          ╔═════╗            muffins   puppies
+    ^U   U^.^U   / . \   U^.^U   (. :)   U^.^U ║     ║ \basket/      11 ✓       0 ✗
+    :\  ~/:•:\  ~\|||/  ~/:•:\   \|||/  ~/:•:\ ║ ✗ ↘ ║  / . \
+    o═══o═══o═══o═══o═══o═══o═══o═══o═══o═══o══╩═════╩ |_box__|       2 ✗      12 ✓
      Shelf ──────── round warm  spots wiggle age gain  Map ── ↑ wiggle (y) ─────────
        counts for   ●●··· ●●··· ●●··· ●●···           ~~~~~~~~~~~~~~~~~~~~~~~~~~~~~~
-     1 m Vanilla    ▆ 79  ▃ 42  ▂ 22  ▁  9    27 +1   ~~~~~~~~~~~~~~~7~~~~~~~~~~~~~~
-     2 m Vanilla    ▆ 83  ▄ 49  ▂ 27  ▂ 20    27 +2   ~~~~~~p~~~~~~8~~~~~~~~~~~~~~~~
-     3 m Blueberry  ▄ 46  ▃ 32  ▆ 74  ▂ 22    27 -1   ~~~~~~p~p~p~6~5~~~~~~~~~~~~~~~
-     4 m Blueberry  ▄ 53  ▃ 40  ▆ 80  ▁ 10    27 +1   ~~~~~~~~~pp~~~~~~~~~~~~~~~~~??
-     5 p Labrador   ▄ 48  ▅ 61  ▂ 15  ▅ 68    27  0   ????????××××M××~~~~~p~?××?????
-     6 p Labrador   ▃ 41  ▅ 58  ▂ 16  ▅ 70    27  0   ??????????M????·~~p×××········
-     7 p Chihuahua  ▄ 52  ▄ 49  ▆ 76  ▇ 86    27 -1   ???????×××mmm·m·······m·······
-     8 p Chihuahua  ▄ 46  ▄ 56  ▅ 71  ▆ 76    27 -1   ·············3·m········2m····
-     Recent  p m p p m m m m p p m p p p M p m[M]p m  ···············4······m·······
+     1 m Vanilla    ▆ 79  ▃ 42  ▂ 22  ▁  9    25 +1   ~~~~~~~~~~~~~~~7~~~~~~~~~~~~~~
+     2 m Vanilla    ▆ 83  ▄ 49  ▂ 27  ▂ 20    25 +2   ~~~~~~~~~~~~~8~~~~~~~~~~~~~~~~
+     3 m Blueberry  ▄ 46  ▃ 32  ▆ 74  ▂ 22    25 -1   ~~~~~~p~p~p~6~5~~~~~~~~~~~~~~~
+     4 m Blueberry  ▄ 53  ▃ 40  ▆ 80  ▁ 10    25 +1   ~~~~~~~~~pp~~~~~~~~~~~~~~~~~??
+     5 p Labrador   ▄ 48  ▅ 61  ▂ 15  ▅ 68    25  0   ????????××××M××~~~~~p~?××?????
+     6 p Labrador   ▃ 41  ▅ 58  ▂ 16  ▅ 70    25  0   ??????????M????·~~p×××········
+     7 p Chihuahua  ▄ 52  ▄ 49  ▆ 76  ▇ 86    25  0   ???????×××mmm·m·······m·······
+     8 p Chihuahua  ▄ 46  ▄ 56  ▅ 71  ▆ 76    25  0   ············m3·m·······m2·····
+     Recent  m m p m p p m m m m p p m p p p M p m[M] ···············4······m·······
      ▸ m Lemon      ▃ 40  ▃ 35  ▃ 42  ▄ 46   ✗ box    ·······················1······
        swayed 2 to 1 by                      gap                     roundness (x) →
      3 m Blueberry  ▄ 46  ▃ 32  ▆ 74  ▂ 22   130       ·· basket     ?? torn
@@ -30,62 +58,70 @@ dials that say how much each trait counts. Keep its license for three years, and
      5 p Labrador   ▄ 48  ▅ 61  ▂ 15  ▅ 68   166       As set now: 18 of 20 right
      ←→/m pick  1-8 shelve  rwsg/RWSG dials  f skip  Space pause  ? help  q quit
 
-## Playing
-It needs a terminal of at least 80 by 24. Nothing is saved.
+- **The title bar** gives the season, the belt's pace, your warnings and your swaps. Honesty is the share
+  of the last 20 arrivals that went to the right place.
+- **The headline,** under it, hints at the trait to trust, and at the one to turn down if there is one.
+- **The belt** carries arrivals from the left to the gate. A puppy that's sent to the basket trots home
+  to the kennel, unharmed.
+- **The four tallies,** to the right of the gate, count what each arrival was and where it went. Above
+  them is how many more mistakes this season can have and still pass.
+- **The shelf** has the four dials and the eight examples, with each one's traits and age. `m` is a muffin
+  and `p` is a puppy. `✗4` marks an example that voted for 4 recent mistakes. While you've picked an
+  arrival that isn't on the shelf, each slot shows its gain instead, such as `+2` or `-1`. That's how
+  "As set now" would change if the arrival went there.
+- **Recent** lists the last 20 arrivals, and a capital is a mistake. Under it is the one that you've
+  picked, or else the newest, with the three examples that swayed the gate. A smaller gap is more alike.
+- **The map** plots two traits, and shows what the gate would do as it's set now. `?` is a close call, and
+  `×` is where it would get something like a recent arrival wrong. The digits are the shelf's slots, and
+  the letters are the recent arrivals. "As set now" is how many of those it would get right.
+- **The last line** lists the keys, or has a notice about what has just happened.
 
-    stet build
-    tmp/main
-    tmp/main --seed 1    # the same seasons and arrivals every time
-    tmp/main --endless   # year after year, with free swaps and nothing to win or lose
-
-A season is 50 arrivals. Its pass mark is 35 right in year 1, 40 in year 2 and 45 in year 3. Fewer
-earns a warning, and 48 or more clears one. Holding three loses the game. Each season starts with 12
-swaps, and unused ones lapse. Dials are free. An inspector calls at the end of each year.
-
+## How to play
 | Key | What it does |
 |-|-|
 | ← → | Picks a recent arrival, and shows the examples that swayed the gate |
 | m | Picks the latest mistake that isn't on the shelf. Press it again for earlier ones |
 | Esc | Goes back to following the newest arrival |
-| 1 to 8 | Swaps that arrival into a slot of the shelf. u undoes the last swap |
+| 1 to 8 | Swaps the picked arrival, or else the newest, into that slot of the shelf |
+| u | Undoes the last swap |
 | r w s g | Makes roundness, warmth, spots or wiggle count more. A capital makes it count less |
 | x y | Changes the traits on the map |
 | f | Skips to the next mistake or new headline, and pauses there. A mistake is picked |
 | Space + - | Pauses the belt, speeds it up or slows it down |
-| Enter | Puts a card away. Once the closing card has come, it brings that back whenever no card is up |
-| a n | From the closing card on, plays the same seed again, or a new one |
 | ? | Shows the help |
-| q | Quits. From the first arrival until the game is decided, it asks first: y quits, and Enter keeps playing |
+| Enter | Puts a card away, such as the help. Once the closing card has come, it also brings that back |
+| a n | From the closing card on, plays the same seed again, or a new one |
+| q | Quits |
 
-`m` is a muffin and `p` a puppy, and a capital is a mistake. Honesty is the share of the last 20
-arrivals that went to the right place. On the shelf, `✗4` marks an example that voted for 4 of their
-mistakes. The map shows what the gate would do as it's set now: `?` where it's a close call, and `×`
-where it would get something like a recent arrival wrong. Its digits are the shelf's slots.
+**The license.** A season is 50 arrivals, and a card tells you how it went. Its pass mark is 35 right in
+year 1, 40 in year 2 and 45 in year 3. Fewer earns a warning, and 48 or more clears one. Holding three
+warnings loses the game, even in its last season. An inspector reports at the end of each year.
 
-While you've picked an arrival that isn't on the shelf, each slot shows how "As set now" would change
-if it went there, such as `+2` or `-1`, in place of the slot's `✗` count.
+**Swaps.** It takes two examples to win a vote, and each season has two recipes and two breeds. Each season
+starts with 12 swaps, and unused ones lapse. Dials are free, and so is a swap that's refused. Undo goes
+back one swap, even into an earlier season, and can't be redone. It gives the swap back only in the season
+that paid for it.
 
-With nothing picked, a digit is refused if the last swap filled that slot, hasn't been undone, and no
-arrival has passed since. That's free, and leaves the undo as it was. Pick an arrival to swap it again.
-Undo goes back one swap, even into an earlier season, and can't be redone.
+A doubled digit does no harm. With nothing picked, the slot that the last swap filled is refused until
+that swap is undone or another arrival passes. Pick an arrival if you do want to swap it again.
 
-While q asks, the belt waits and other keys do nothing. In a window that's too small, q quits at once.
-So does Ctrl-C, always.
+**Headlines.** The headline is about the varieties that are coming to the gate now, so it changes once 16
+of a season's arrivals have passed. The drift is only half done then, so its advice can take several
+arrivals to pay.
 
-A skip is free, and each arrival goes where it would have gone had you waited. A season's card or a
-year's report stops it too. A notice says how many passed the gate, and why it stopped. A skip can pass
-more than 20 arrivals, and then only the last 20 can be looked at.
+**Picks.** A picked arrival stays picked while the belt runs, and you can see its voters for as long as
+it is. Otherwise you can only look at the last 20 arrivals, so pause the belt if you want longer.
 
-You can see the examples that swayed the gate for the last 20 arrivals, and for a picked one for as
-long as it's picked. Pause the belt if you want longer to look.
+**Skips.** A skip is free, and each arrival goes where it would have gone had you waited. A season's card
+or a year's report stops it too. A notice says how many passed the gate, and why it stopped. A skip can
+pass more than 20 arrivals, and then you can only look at the last 20.
 
-It takes two examples to win a vote, and each season has two recipes and two breeds. The headline
-is about the ones that are coming to the gate now, so it changes 16 arrivals into a season. It hints
-at the trait to trust, and the one to turn down if there is one. It appears when the drift is half
-done, so its advice can take several arrivals to pay.
+**The end.** Once the game is decided and you've put its card away, the last puppies walk home, even if the
+belt was paused. Then comes the closing card, with each season's score.
 
-Once the game is decided and you've put its card away, the last puppies walk home, even if the belt was
-paused. Then comes the closing card, with each season's score.
+**Quitting.** Nothing is saved. So from the first arrival until the game is decided, q asks first: y quits,
+and Enter keeps playing. Meanwhile the belt waits, and other keys do nothing. In a window that's too small,
+q quits at once. Ctrl-C always does.
 
 ## What's proved
 The proofs are about what each action, such as a swap or a skip, does to the game. That each key does

@@ -124,92 +124,104 @@ and Enter keeps playing. Meanwhile the belt waits, and other keys do nothing. In
 q quits at once. Ctrl-C always does.
 
 ## What's proved
-The proofs are about what each action, such as a swap or a skip, does to the game. That each key does
-the right action is only tested. So is everything that's drawn, except where a mark goes on the map.
-The proofs don't rule out a panic, except in undo, and they don't cover starting, Ctrl-C or signals.
+The compiler proves everything in this section, for every seed and whatever has been played. The proofs
+are about what each action, such as a swap or a skip, does to the game. They don't rule out a panic, except
+in undo, and they don't cover starting, Ctrl-C or signals.
 
-- The gate's verdict is the majority of the three examples on its shelf that are nearest to the
-  arrival, and it comes with those three. It's worked out from the arrival's traits, the shelf and
-  the dials, and nothing else. No example is on the shelf twice.
-- A trait whose dial is at 0 never changes where an arrival goes, and nothing goes to the basket
-  unless the shelf has at least two muffins.
-- A verdict is kept as it was given, with its voters, until 20 newer ones push it out. Swaps and dials
-  don't alter it. A picked arrival keeps its verdict too, and stays picked while the belt runs.
+**The gate**
+- Its verdict is the majority of the three nearest examples on its shelf, and comes with those three. It
+  depends on nothing but the arrival's traits, the shelf and the dials.
+- A trait whose dial is at 0 never changes where an arrival goes.
+- No example is on the shelf twice, and nothing goes to the basket unless the shelf has two muffins or more.
+- Running the belt never changes the shelf or the dials. Within a game, the shelf changes only when 1 to 8
+  or u is pressed, and the dials only when one of their letters is.
+
+**The belt**
+- A seed's arrivals pass in order, none is missed, and nothing that you do changes what arrives.
+- Each adds one to the tally for what it was and where it went. Nothing else changes a tally.
+- Every puppy that's sent to the basket sets off for home, and each step of the belt brings it nearer,
+  with nothing about it changed.
+
+**The seasons**
+- The drift moves no trait by more than 4 levels from one arrival to the next. That leaves out each
+  arrival's own luck: its kind and variety, its scatter, and a season's scrambled trait.
+- The next arrival at the gate is always one of the four varieties that the headline belongs to.
+
+**Picks and the map**
+- A verdict is kept as it was given, with its voters, until 20 newer ones push it out. A picked arrival
+  keeps its verdict too, and stays picked while the belt runs.
 - m picks the latest recent mistake that isn't on the shelf, unless m made the present pick and no mistake
-  has passed since. Which it picks then, and what ← and → pick, are only tested.
-- An arrival that passes the gate adds one to the tally for what it was and where it went, and to no
-  other. The seed's arrivals pass in order, so none is missed or counted twice, and nothing that the
-  player does changes what arrives. Swaps, dials and picks change no tally.
-- A skip never goes past a mistake or a change of headline. It passes the seed's next arrivals, and each
-  gets the verdict and the tally that waiting would have given it.
-- A skip does nothing once the game is decided, or while a card, such as the help or a report, is up.
-  Otherwise it passes at least one arrival, costs no swap, and leaves the belt paused at the same pace.
-  Its last arrival is picked if it was a mistake, and otherwise nothing is.
-- A skip stops only at a mistake, a new headline or a card. It's only tested that it always ends, never
-  runs past a card, gives the right notice and walks the puppies as far as waiting would.
-- Every puppy that's sent to the basket sets off for home. Each step of the belt brings it a step
-  nearer or all the way, with nothing about it changed.
-- Running the belt never changes the shelf or the dials, even at the end of a year. Within a game, the
-  screen changes the shelf only when 1 to 8 or u is pressed, and the dials only when one of their
-  letters is.
-- A swap puts the chosen arrival in its slot and changes no other. That the chosen one is your pick, or
-  else the newest, is only tested. Until the game is decided, undo puts back what the last swap took
-  away, however long ago that was. It can't go back to an earlier swap.
+  has passed since.
+- Each point of the map says what the gate would do with the nearest of the map's arrivals, if that were
+  moved there. A mark goes in the cell that its traits fall in, the right way up.
+
+**Swaps**
+- A swap puts the chosen arrival in its slot, and changes no other. Until the game is decided, undo puts
+  back what the last swap took away, however long ago that was, and goes no further back.
+- A new season brings the swaps left back to 12. Each swap costs one, a refused one costs nothing, and
+  there's no swap with none left. Only undo gives one back, once, and in the season that paid for it.
 - The same swap twice in a row leaves the shelf, the swaps left and the undo as once does. With nothing
   picked, the slot that the last swap filled is refused until that's undone or an arrival has passed.
-- While a game is under way in a window that's large enough, the screen quits only on y, and only if it
-  was asking. It's only tested which games and windows those are, that q asks, and that Enter loses nothing.
-- Each season gets its score as its 50th arrival passes, and the scores then add up to the two ✓
-  tallies. Nothing alters a score later. The warnings, and a win or a loss, follow from the scores
-  alone, by the rules above.
-- A new season brings the swaps left back to 12. Every swap that changes the shelf costs one, a refused
-  one costs nothing, and there's no swap with none left. Only undo gives one back, once, and in the
-  season that paid for it.
+
+**Skips**
+- A skip never goes past a mistake or a new headline, and stops only at one of those or at a card. Each
+  arrival gets the verdict and the tally that waiting would have given it.
+- A skip does nothing while a card is up, or once the game is decided. Otherwise it passes at least one
+  arrival, costs no swap, and leaves the belt paused at the same pace. Its last arrival is picked if it
+  was a mistake, and otherwise nothing is.
+
+**The license and the end**
+- Each season gets its score as its 50th arrival passes, and nothing alters it later. The scores then add
+  up to the two ✓ tallies. The warnings, and a win or a loss, follow from them alone, by the rules above.
 - Once a game is decided, its tallies, shelf, dials and result never change. There's no rematch until
   it's decided and every puppy is home.
-- The drift moves no trait by more than 4 levels from one arrival to the next, in any year. That
-  leaves out each arrival's own luck: its kind and variety, its scatter, and a season's wild trait.
-- Each headline belongs to two recipes and two breeds, and the next arrival at the gate is always one of
-  them. What the headline says, and that it changes 16 arrivals into a season, are only tested.
-- Each point of the map says what the gate would do with the nearest arrival, if that were moved there.
-  A mark is put in the cell that its traits fall in, the right way up. Which arrivals and marks the map
-  uses, and what counts as a close call, are only tested.
+- While a game is under way in a window that's large enough, it quits only on y, and only if it was asking.
 
 ## What's only tested
-- **The keys and the screen.** Generated games, and three long ones in windows of different sizes, are
-  played through the keys beside a plain version of the game. After every move the screen has to
-  agree with it: the verdict and its voters, the shelf, the dials, the tallies, honesty, the gate's
-  arrow, the riders' pictures, the puppies on their way home, every cell of the map, the slots' gains,
-  the warnings, the swaps left, the mistakes to spare, and the seasons', yearly and closing cards.
-  They're played with and without --endless, and a careful player's three games go the full three
-  years. One endless game is left alone for 100,000 arrivals, and compared as its numbers gain digits.
-  The plain version shares the real game's arrivals, each season's choice of headline, and the
-  report's stars and remarks, which have tests of their own. Keys do the same however quickly they're
-  typed.
-- **Skipping.** Those games skip too, and check each skip's notice. A careful player who only ever
-  skips gets the same 600 verdicts as one who waits.
-- **The ending.** However a game is decided, Enter alone reaches the closing card, which comes when the
-  last puppy is home. Enter brings the same card back, whatever has been pressed since, and a and n start
-  afresh from then on and not before. The line printed on quitting is about the latest game.
-- **Quitting.** In generated games, with a card, the help or a pick up, q asks. Keys other than y and
-  Enter then do nothing, and Enter brings back the same game and the same screen.
-- **The headlines.** The one on the screen goes with the next arrival's variety, whatever is picked.
-  Each of the nine names the one trait that tells its lookalikes apart as the one to trust, and its
-  scrambled trait, if it has one, as the one to turn down.
-- **Styles.** The right traits are dimmed, the pick is lit on the map, and a slot's digit and the note
-  on a changed verdict have the right colors. Every ✓ is green and every ✗ is red, on the help too.
-  With any palette, no text is in its background's color.
-- **That the belt runs,** and waits when it should. So it's only tested that a stray gets its steps.
-- **That playing matters.** In the first and the third year of twenty simulated endless games, a gate that's
-  left alone gets at most 60% right, one whose mistakes are shelved gets at least 75%, and setting
-  the dials by each headline as it appears adds at least 5 points. That helps in a season's first 16
-  arrivals too. One that's tended for a year and then left gets at most 70%.
-- **The seasons.** With today's recipes and breeds the drift is at most 3 levels, and a season drifts
-  all the way to its fashion.
+Nothing in this section is proved. Tests check it on chosen games and on generated ones.
+
+**The keys and the screen**
+- Each key does the right action, however quickly keys are typed.
+- The screen shows the right things. Whole games are played beside a second, plain version of the game,
+  and after every move the two have to agree, down to each cell of the map and the scores on each card.
+  They're played in windows of several sizes, with and without `--endless`, and one has 100,000 arrivals.
+  The plain version shares the real game's arrivals, headlines, stars and remarks, which have their own tests.
+- The right traits are dimmed, the pick is lit, and the ticks, gains, notes and slots' digits have the right
+  colors. With any palette, no text is in its background's color.
+
+**The belt**
+- It runs, and waits when it should. So a puppy on its way home does get its steps.
+
+**The seasons**
+- With today's recipes and breeds the drift is at most 3 levels, and each season drifts all the way.
+- The headline changes 16 arrivals into a season. Each of the nine names the right trait to trust, and the
+  right one to turn down.
+- Playing matters. In the first and third years of twenty simulated games, a gate that's left alone gets
+  at most 60% right, and one whose mistakes are shelved gets at least 75%. Following the headlines adds at
+  least 5 points, and helps early in a season too. A gate that's tended for a year and then left gets at
+  most 70%.
+
+**Picks and the map**
+- ← and → pick the right arrivals, and so does m when it's pressed again.
+- The map uses the right arrivals and marks, and finds the close calls.
+
+**Swaps**
+- The arrival that's chosen for a swap is your pick, or else the newest.
+
+**Skips**
+- A skip always ends, never runs past a card, gives the right notice, and walks the puppies as far as
+  waiting would. A careful player who only skips gets the same 600 verdicts as one who waits.
+
+**The license and the end**
+- However a game is decided, Enter alone reaches the closing card, which comes when the last puppy is home.
+  Enter brings that card back, and a and n start afresh from then on.
+- A game counts as under way from its first arrival until it's decided, and 80 by 24 is large enough. There
+  q asks, other keys then do nothing, and Enter loses nothing.
+- The line that's printed on quitting is about the latest game.
+
+## What's checked as it runs, and what isn't checked
+A level stays from 0 to 99, a dial from 0 to 5 and a slot from 1 to 8, and the map's two traits differ.
+A score stays from 0 to 50, and the swaps left from 0 to 12. Where the compiler can't prove one of those,
+the program tests it, and abandons that key or step if it fails.
 
 Nothing checks the other colors and styles, or how well they show against a terminal's own background.
-
-## What's checked as it runs
-A level stays from 0 to 99, a dial from 0 to 5 and a slot from 1 to 8, and the map's two traits differ.
-A score stays from 0 to 50, and the swaps left from 0 to 12.
-Where the compiler can't prove one of those, the program tests it, and abandons that key or step if it fails.

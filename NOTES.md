@@ -47,8 +47,8 @@
   year" at a report. The notice outlasts the card.
 
 ### Cards and the end
-- The belt waits behind every card, and while the window is too small. Only putting away the deciding
-  card lifts a pause. With --endless, seasons have no cards, but years still have their reports.
+- The belt waits behind every card, and while the window is too small. Putting a card away lifts a pause
+  only if that card decided the game. With --endless, seasons have no cards, but years have their reports.
 - Judging a season clears any notice, which could be out of date. So does putting the closing card away,
   so that the last line tells of Enter.
 - Once a game is decided, 1 to 8, u, f and the dials give no notice. If no puppy is walking, the closing
